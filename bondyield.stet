@@ -2,3 +2,11 @@
 // and convexity.
 
 pub module
+
+import ./src/cycle
+import ./src/problem
+import ./src/terms
+
+pub type Terms = terms.Terms
+pub type Frequency = cycle.Frequency
+pub type Problem = problem.Problem

@@ -1,0 +1,41 @@
+// The dates on which a bond's regular coupons fall, continued without end in both directions.
+//
+// Months are numbered from January of the year 0, so that stepping through a cycle is addition.
+
+import time { Date }
+
+pub table Frequency | per_year: Int | months: Int {
+  annual            | 1             | 12
+  semiannual        | 2             | 6
+  quarterly         | 4             | 3
+}
+
+pub type MonthNumber = Int where 0 <= it < 120_000
+
+// A cycle has a date in `anchor_month`, and in every month that's a whole number of periods from
+// it. A month that's too short for `day` uses its last day, so 31 means the end of every month.
+pub data Cycle { frequency: Frequency, anchor_month: MonthNumber, day: time.Day }
+
+pub fn month_number(date: Date) -> MonthNumber { date.year * 12 + date.month - 1 }
+
+pub fn is_month_end(date: Date) -> Bool { date.day == time.days_in_month(date.year, date.month) }
+
+// Returns the date that a coupon would have in this month.
+pub fn Cycle.date_in(self, month: MonthNumber) -> Date {
+  claim month_number(result) == month
+
+  Date { year: month / 12, month: month % 12 + 1, day: 1 }.with_day(@day)
+}
+
+pub fn Cycle.has(self, date: Date) -> Bool {
+  month = month_number(date)
+  (month - @anchor_month).floor_mod(@frequency.months) == 0 and date == @date_in(month)
+}
+
+// Returns the month of the cycle's latest date that isn't after `date`. It's negative if that falls
+// before the year 0.
+pub fn Cycle.latest_month(self, date: Date) -> Int {
+  month = month_number(date)
+  latest = if date.day < @date_in(month).day { month - 1 } else { month }
+  latest - (latest - @anchor_month).floor_mod(@frequency.months)
+}

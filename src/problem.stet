@@ -1,0 +1,21 @@
+// Why a call was refused.
+
+import time { Date }
+
+pub type Problem =
+  | maturity_not_after_issue
+  | first_coupon_out_of_order
+  | last_coupon_out_of_order
+  | off_cycle(Date)
+
+Problem is Shown {
+  fn text(self) -> Text {
+    match self {
+      :maturity_not_after_issue => "maturity has to be after the issue date"
+      :first_coupon_out_of_order =>
+        "first_coupon has to be after the issue date, and no later than last_coupon or maturity"
+      :last_coupon_out_of_order => "last_coupon has to be after the issue date and before maturity"
+      :off_cycle(date) => "{date} isn't a regular coupon date: check coupon_day, and give last_coupon if the last period is odd"
+    }
+  }
+}

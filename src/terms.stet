@@ -1,0 +1,88 @@
+// A bond's terms, and the coupon dates that follow from them.
+
+import time { Date }
+import ./cycle { Cycle, Frequency, is_month_end, month_number }
+import ./problem { Problem }
+
+pub data Terms {
+  // The day that interest starts to accrue, also called the dated date.
+  issue: Date,
+  maturity: Date,
+  frequency: Frequency,
+  // Give this for a long first period. Otherwise it's the first regular date after `issue`.
+  first_coupon: Date? = none,
+  // The last coupon date before maturity. Give this for a short or a long last period.
+  last_coupon: Date? = none,
+  // The day of the month that coupons fall on, where 31 is the end of every month. Give this if the
+  // other dates are all month ends but the bond's aren't, as with June 30 and December 30.
+  coupon_day: time.Day? = none,
+}
+
+// Regular coupon dates are counted back from this one.
+fn Terms.last_regular_date(self) -> Date { @last_coupon else @maturity }
+
+internal fn Terms.cycle(self) -> Cycle {
+  last = @last_regular_date()
+  first = @first_coupon else last
+  implied_day = if is_month_end(first) and is_month_end(last) {
+    31
+  } else {
+    max(first.day, last.day)
+  }
+
+  Cycle {
+    frequency: @frequency,
+    anchor_month: month_number(last),
+    day: @coupon_day else implied_day,
+  }
+}
+
+// Returns what's wrong with the dates, if they contradict each other.
+fn Terms.date_problem(self) -> Problem? {
+  if @maturity <= @issue { return :maturity_not_after_issue }
+  if @last_coupon is some(date) and not (@issue < date < @maturity) {
+    return :last_coupon_out_of_order
+  }
+
+  last = @last_regular_date()
+  first = @first_coupon else last
+  if not (@issue < first <= last) { return :first_coupon_out_of_order }
+
+  // A date that's off the cycle is likely a typing mistake, and would move every coupon.
+  if not @cycle().has(last) { return :off_cycle(last) }
+  if not @cycle().has(first) { return :off_cycle(first) }
+  none
+}
+
+// Returns the day that each coupon period ends, before any rolling.
+internal fn Terms.coupon_dates(self) -> List<Date> {
+  claim fails == (@date_problem() is not none)
+  claim if succeeds {
+    result.size > 0 and @issue < result[0] and result[result.size - 1] == @maturity
+  }
+
+  claim if succeeds {
+    every i in 1..result.size { result[i - 1] < result[i] }
+  }
+
+  if @date_problem() is some(problem) { fail problem }
+
+  cycle = @cycle()
+  step = @frequency.months
+  var month = match @first_coupon {
+    some(date) => month_number(date)
+    none => cycle.latest_month(@issue) + step
+  }
+
+  var dates = List<Date>()
+  while month < cycle.anchor_month {
+    invariant every date in dates { month_number(date) < min(month, cycle.anchor_month) }
+
+    dates.push(cycle.date_in(month))
+    month += step
+  }
+
+  if @last_coupon is some(date) { dates.push(date) }
+  dates.push(@maturity)
+  dates
+}
