@@ -1,12 +1,34 @@
 // Solves a fixed-rate bond's yield to maturity, and reports its accrued interest, modified duration
 // and convexity.
+//
+// Each call takes the caller's calendar as `is_business_day`, which decides weekends as well as
+// holidays. It's `readonly`, so the compiler rejects one that would change anything.
 
 pub module
 
+import time { Date }
 import ./src/cycle
 import ./src/problem
-import ./src/terms
+import ./src/roll
+import ./src/schedule { is_schedule, periods_of }
+import ./src/terms as bond_terms
 
-pub type Terms = terms.Terms
+pub type Terms = bond_terms.Terms
 pub type Frequency = cycle.Frequency
+pub type Roll = roll.Roll
+pub type Period = schedule.Period
 pub type Problem = problem.Problem
+
+// A calendar that's open from Monday to Friday, and has no holidays.
+pub fn is_weekday(date: Date) -> Bool { date.weekday() <= 5 }
+
+// Returns all of the bond's coupon periods, in order.
+pub fn coupon_schedule(terms: Terms, is_business_day: readonly fn(Date) -> Bool) -> List<Period>
+    fails Problem {
+  claim if succeeds { is_schedule(result, terms) }
+  claim if succeeds and terms.roll is not :unadjusted {
+    every period in result { is_business_day(period.payment_date) }
+  }
+
+  periods_of(terms, is_business_day)
+}

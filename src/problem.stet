@@ -7,6 +7,8 @@ pub type Problem =
   | first_coupon_out_of_order
   | last_coupon_out_of_order
   | off_cycle(Date)
+  | no_business_day(Date)
+  | payments_collide(Date, Date)
 
 Problem is Shown {
   fn text(self) -> Text {
@@ -16,6 +18,9 @@ Problem is Shown {
         "first_coupon has to be after the issue date, and no later than last_coupon or maturity"
       :last_coupon_out_of_order => "last_coupon has to be after the issue date and before maturity"
       :off_cycle(date) => "{date} isn't a regular coupon date: check coupon_day, and give last_coupon if the last period is odd"
+      :no_business_day(date) => "the calendar has no business day to roll {date} to"
+      :payments_collide(first, second) =>
+        "after rolling, the coupon of {second} wouldn't be paid later than that of {first}"
     }
   }
 }

@@ -3,6 +3,7 @@
 import time { Date }
 import ./cycle { Cycle, Frequency, is_month_end, month_number }
 import ./problem { Problem }
+import ./roll { Roll }
 
 pub data Terms {
   // The day that interest starts to accrue, also called the dated date.
@@ -16,6 +17,8 @@ pub data Terms {
   // The day of the month that coupons fall on, where 31 is the end of every month. Give this if the
   // other dates are all month ends but the bond's aren't, as with June 30 and December 30.
   coupon_day: time.Day? = none,
+  // How a payment moves if it's due on a day that isn't a business day.
+  roll: Roll = :following,
 }
 
 // Regular coupon dates are counted back from this one.
