@@ -8,6 +8,7 @@ pub module
 
 import time { Date }
 import ./src/cycle
+import ./src/day_count
 import ./src/problem
 import ./src/roll
 import ./src/schedule { is_schedule, periods_of }
@@ -15,6 +16,7 @@ import ./src/terms as bond_terms
 
 pub type Terms = bond_terms.Terms
 pub type Frequency = cycle.Frequency
+pub type DayCount = day_count.DayCount
 pub type Roll = roll.Roll
 pub type Period = schedule.Period
 pub type Problem = problem.Problem

@@ -1,4 +1,4 @@
-import ./src/samples { bond, on }
+import ./src/samples { bond, is_near, on }
 
 test "payments are rolled, and the periods still end on the maturity date" {
   holidays = Set.of([on("2027-11-15")])
@@ -39,4 +39,29 @@ test "a calendar can be read through a port"
     with Exchange = HolidayList { holidays: [on("2027-05-17")] } {
   periods = coupon_schedule(bond("2026-11-15", "2027-05-15"), date => Exchange.is_open(date))
   expect periods[0].payment_date == on("2027-05-18")
+}
+
+test "each day count sets the size of a short, a regular and a long coupon" {
+  (convention, years) = each(
+    (DayCount.thirty_360, [60.0 / 360.0, 0.5, 240.0 / 360.0]),
+    (DayCount.actual_360, [61.0 / 360.0, 184.0 / 360.0, 243.0 / 360.0]),
+    (DayCount.actual_365, [61.0 / 365.0, 184.0 / 365.0, 243.0 / 365.0]),
+    (DayCount.actual_actual, [61.0 / 362.0, 0.5, 0.5 + 61.0 / 368.0]),
+  )
+  terms = Terms {
+    ..bond("2027-03-15", "2028-07-15"),
+    day_count: convention,
+    last_coupon: on("2027-11-15"),
+  }
+
+  periods = coupon_schedule(terms, is_weekday)
+  expect periods.size == 3
+  for i, period in periods { expect is_near(period.coupon, 5.0 * years[i]) }
+}
+
+test "a coupon rate that makes no sense is refused" {
+  terms = bond("2027-01-15", "2028-01-15")
+  coupon_rate = each(-0.01, F64.infinity(), 0.0 / 0.0)
+  expect coupon_schedule(Terms { ..terms, coupon_rate }, is_weekday) fails :invalid_coupon_rate
+  expect coupon_schedule(Terms { ..terms, coupon_rate: 1e308 }, is_weekday) fails :overflow
 }

@@ -39,3 +39,30 @@ pub fn Cycle.latest_month(self, date: Date) -> Int {
   latest = if date.day < @date_in(month).day { month - 1 } else { month }
   latest - (latest - @anchor_month).floor_mod(@frequency.months)
 }
+
+// Measures time in regular periods. Each day counts as an equal share of the period that it's in.
+pub fn Cycle.periods_between(self, from: Date, to: Date) -> F64 {
+  whole_periods = (@latest_month(to) - @latest_month(from)) / @frequency.months
+  F64(whole_periods) + (@share_elapsed(to) - @share_elapsed(from))
+}
+
+// Returns how far a date is through its regular period, from 0 up to 1. This doesn't use Dates for
+// the period's ends, since they may be outside the years that a Date can hold.
+fn Cycle.share_elapsed(self, date: Date) -> F64 {
+  start = @latest_month(date)
+  end = start + @frequency.months
+  start_day = min(@day, days_in(start))
+  elapsed = days_in_months(start, month_number(date)) + date.day - start_day
+  length = days_in_months(start, end) + min(@day, days_in(end)) - start_day
+  F64(elapsed) / F64(length)
+}
+
+fn days_in(month: Int) -> Int {
+  time.days_in_month(month.floor_div(12), month.floor_mod(12) + 1)
+}
+
+fn days_in_months(first: Int, end: Int) -> Int {
+  var days = 0
+  for month in first..end { days += days_in(month) }
+  days
+}

@@ -7,8 +7,10 @@ pub type Problem =
   | first_coupon_out_of_order
   | last_coupon_out_of_order
   | off_cycle(Date)
+  | invalid_coupon_rate
   | no_business_day(Date)
   | payments_collide(Date, Date)
+  | overflow
 
 Problem is Shown {
   fn text(self) -> Text {
@@ -18,9 +20,11 @@ Problem is Shown {
         "first_coupon has to be after the issue date, and no later than last_coupon or maturity"
       :last_coupon_out_of_order => "last_coupon has to be after the issue date and before maturity"
       :off_cycle(date) => "{date} isn't a regular coupon date: check coupon_day, and give last_coupon if the last period is odd"
+      :invalid_coupon_rate => "coupon_rate has to be a finite number, and not negative"
       :no_business_day(date) => "the calendar has no business day to roll {date} to"
       :payments_collide(first, second) =>
         "after rolling, the coupon of {second} wouldn't be paid later than that of {first}"
+      :overflow => "the answer is beyond what a 64-bit float can hold"
     }
   }
 }

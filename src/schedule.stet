@@ -6,8 +6,9 @@ import ./roll { rolled }
 import ./terms { Terms }
 
 // Interest accrues from `start` up to `end`, which is the next period's first day. Neither is
-// rolled. The coupon is paid on `payment_date`, which is `end` after rolling.
-pub data Period { start: Date, end: Date, payment_date: Date } where start < end
+// rolled. The coupon is paid on `payment_date`, which is `end` after rolling. It's per 100 of face
+// value, and doesn't include the redemption.
+pub data Period { start: Date, end: Date, payment_date: Date, coupon: F64 } where start < end
 
 pub fn Period.contains(self, date: Date) -> Bool { @start <= date < @end }
 
@@ -33,6 +34,8 @@ pub fn periods_of(terms: Terms, is_business_day: readonly fn(Date) -> Bool) -> L
     }
   }
 
+  if not (0.0 <= terms.coupon_rate < F64.infinity()) { fail Problem.invalid_coupon_rate }
+
   ends = terms.coupon_dates()
   var periods = List<Period>(), start = terms.issue
   for i, end in ends {
@@ -50,7 +53,9 @@ pub fn periods_of(terms: Terms, is_business_day: readonly fn(Date) -> Bool) -> L
       fail Problem.payments_collide(previous.end, end)
     }
 
-    periods.push(Period { start, end, payment_date })
+    coupon = terms.interest(start, end)
+    if not coupon.is_finite() { fail Problem.overflow }
+    periods.push(Period { start, end, payment_date, coupon })
     start = end
   }
 

@@ -2,6 +2,7 @@
 
 import time { Date }
 import ./cycle { Cycle, Frequency, is_month_end, month_number }
+import ./day_count { DayCount }
 import ./problem { Problem }
 import ./roll { Roll }
 
@@ -9,7 +10,10 @@ pub data Terms {
   // The day that interest starts to accrue, also called the dated date.
   issue: Date,
   maturity: Date,
+  // The yearly rate as a fraction, so 5% is 0.05.
+  coupon_rate: F64,
   frequency: Frequency,
+  day_count: DayCount,
   // Give this for a long first period. Otherwise it's the first regular date after `issue`.
   first_coupon: Date? = none,
   // The last coupon date before maturity. Give this for a short or a long last period.
@@ -38,6 +42,15 @@ internal fn Terms.cycle(self) -> Cycle {
     anchor_month: month_number(last),
     day: @coupon_day else implied_day,
   }
+}
+
+internal fn Terms.days(self, from: Date, to: Date) -> Int { @day_count.days(@cycle(), from, to) }
+
+internal fn Terms.years(self, from: Date, to: Date) -> F64 { @day_count.years(@cycle(), from, to) }
+
+// Returns the interest that 100 of face value earns between two dates.
+internal fn Terms.interest(self, from: Date, to: Date) -> F64 {
+  100.0 * @coupon_rate * @years(from, to)
 }
 
 // Returns what's wrong with the dates, if they contradict each other.

@@ -1,0 +1,38 @@
+// How each convention measures the time between two dates.
+
+import time { Date }
+import ./cycle { Cycle, is_month_end, month_number }
+
+// `thirty_360` is the US rule, and `actual_actual` is the ICMA rule, which US Treasuries use.
+pub type DayCount = thirty_360 | actual_360 | actual_365 | actual_actual
+
+internal fn DayCount.days(self, cycle: Cycle, from: Date, to: Date) -> Int {
+  match self {
+    :thirty_360 => days_30_360(cycle, from, to)
+    :actual_360 | :actual_365 | :actual_actual => time.days_between(from, to)
+  }
+}
+
+internal fn DayCount.years(self, cycle: Cycle, from: Date, to: Date) -> F64 {
+  match self {
+    :thirty_360 | :actual_360 => F64(@days(cycle, from, to)) / 360.0
+    :actual_365 => F64(@days(cycle, from, to)) / 365.0
+    :actual_actual => cycle.periods_between(from, to) / F64(cycle.frequency.per_year)
+  }
+}
+
+fn days_30_360(cycle: Cycle, from: Date, to: Date) -> Int {
+  whole_months = 30 * (month_number(to) - month_number(from))
+
+  // Every regular period is the same length, even if February has cut one of its dates short.
+  if cycle.has(from) and cycle.has(to) { return whole_months }
+
+  // February's last day stands in for the 30th only if the bond pays that late in the month.
+  from_february = cycle.day >= 30 and is_february_end(from)
+  from_day = if from_february { 30 } else { min(from.day, 30) }
+  to_is_30th = (from_february and is_february_end(to)) or (from_day == 30 and to.day == 31)
+  to_day = if to_is_30th { 30 } else { to.day }
+  whole_months + to_day - from_day
+}
+
+fn is_february_end(date: Date) -> Bool { date.month == 2 and is_month_end(date) }
