@@ -7,6 +7,7 @@
 pub module
 
 import time { Date }
+import ./src/accrual { accrual_in, is_only_period }
 import ./src/cycle
 import ./src/day_count
 import ./src/problem
@@ -19,6 +20,7 @@ pub type Frequency = cycle.Frequency
 pub type DayCount = day_count.DayCount
 pub type Roll = roll.Roll
 pub type Period = schedule.Period
+pub type Accrual = accrual.Accrual
 pub type Problem = problem.Problem
 
 // A calendar that's open from Monday to Friday, and has no holidays.
@@ -33,4 +35,21 @@ pub fn coupon_schedule(terms: Terms, is_business_day: readonly fn(Date) -> Bool)
   }
 
   periods_of(terms, is_business_day)
+}
+
+// Returns the interest that a buyer owes the seller at settlement. On a coupon date it's zero, and
+// that day's coupon is the seller's.
+pub fn accrued(
+  terms: Terms,
+  settlement: Date,
+  is_business_day: readonly fn(Date) -> Bool,
+) -> Accrual fails Problem {
+  claim if coupon_schedule(terms, is_business_day) returns periods {
+    succeeds == (terms.issue <= settlement < terms.maturity)
+      and if succeeds { is_only_period(result.period, periods, settlement) }
+  }
+
+  claim if succeeds { 0 <= result.days <= result.days_in_period }
+
+  accrual_in(coupon_schedule(terms, is_business_day), terms, settlement)
 }

@@ -65,3 +65,30 @@ test "a coupon rate that makes no sense is refused" {
   expect coupon_schedule(Terms { ..terms, coupon_rate }, is_weekday) fails :invalid_coupon_rate
   expect coupon_schedule(Terms { ..terms, coupon_rate: 1e308 }, is_weekday) fails :overflow
 }
+
+test "interest accrues by each day count" {
+  (convention, days, days_in_period, interest) = each(
+    (DayCount.thirty_360, 76, 180, 5.0 * 76.0 / 360.0),
+    (DayCount.actual_360, 77, 184, 5.0 * 77.0 / 360.0),
+    (DayCount.actual_365, 77, 184, 5.0 * 77.0 / 365.0),
+    (DayCount.actual_actual, 77, 184, 2.5 * 77.0 / 184.0),
+  )
+  terms = Terms { ..bond("2026-11-15", "2030-11-15"), day_count: convention }
+  owed = accrued(terms, on("2027-07-31"), is_weekday)
+  expect owed.period.start == on("2027-05-15")
+  expect owed.days == days and owed.days_in_period == days_in_period
+  expect is_near(owed.interest, interest)
+}
+
+test "accrual starts again on the coupon date, though its payment is rolled" {
+  terms = bond("2026-11-15", "2030-11-15")
+  expect accrued(terms, on("2027-05-14"), is_weekday).days == 180
+  expect accrued(terms, on("2027-05-15"), is_weekday).interest == 0.0
+  expect accrued(terms, on("2027-05-16"), is_weekday).days == 1
+}
+
+test "a bond settles from its issue date to the day before maturity" {
+  terms = bond("2026-11-15", "2030-11-15")
+  expect accrued(terms, on(each("2026-11-15", "2030-11-14")), is_weekday) succeeds
+  expect accrued(terms, on(each("2026-11-14", "2030-11-15")), is_weekday) fails :not_outstanding(_)
+}

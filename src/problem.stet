@@ -10,6 +10,7 @@ pub type Problem =
   | invalid_coupon_rate
   | no_business_day(Date)
   | payments_collide(Date, Date)
+  | not_outstanding(Date)
   | overflow
 
 Problem is Shown {
@@ -24,6 +25,8 @@ Problem is Shown {
       :no_business_day(date) => "the calendar has no business day to roll {date} to"
       :payments_collide(first, second) =>
         "after rolling, the coupon of {second} wouldn't be paid later than that of {first}"
+      :not_outstanding(date) =>
+        "settlement on {date} has to be on or after the issue date, and before maturity"
       :overflow => "the answer is beyond what a 64-bit float can hold"
     }
   }
