@@ -10,6 +10,7 @@ import time { Date }
 import ./src/accrual { accrual_in, is_only_period }
 import ./src/cycle
 import ./src/day_count
+import ./src/pricing { Holding }
 import ./src/problem
 import ./src/roll
 import ./src/schedule { is_schedule, periods_of }
@@ -52,4 +53,27 @@ pub fn accrued(
   claim if succeeds { 0 <= result.days <= result.days_in_period }
 
   accrual_in(coupon_schedule(terms, is_business_day), terms, settlement)
+}
+
+// Returns the clean price at a yield. The yield is a fraction, compounded at the coupon frequency.
+pub fn price_at_yield(
+  terms: Terms,
+  settlement: Date,
+  yield: F64,
+  is_business_day: readonly fn(Date) -> Bool,
+) -> F64 fails Problem {
+  holding = settle(terms, settlement, is_business_day)
+  if not holding.can_price(yield) { fail :invalid_yield }
+
+  price = holding.clean_price(yield)
+  if not price.is_finite() { fail :overflow }
+  price
+}
+
+fn settle(terms: Terms, settlement: Date, is_business_day: readonly fn(Date) -> Bool) -> Holding
+    fails Problem {
+  if not (0.0 < terms.redemption < F64.infinity()) { fail :invalid_redemption }
+
+  periods = coupon_schedule(terms, is_business_day)
+  Holding(terms, periods, settlement, accrual_in(periods, terms, settlement))
 }

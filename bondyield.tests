@@ -92,3 +92,64 @@ test "a bond settles from its issue date to the day before maturity" {
   expect accrued(terms, on(each("2026-11-15", "2030-11-14")), is_weekday) succeeds
   expect accrued(terms, on(each("2026-11-14", "2030-11-15")), is_weekday) fails :not_outstanding(_)
 }
+
+// Published prices and yields take no notice of weekends.
+fn quoted_bond(issue: Str, maturity: Str, coupon_rate: F64, convention: DayCount) -> Terms {
+  Terms { ..bond(issue, maturity), coupon_rate, day_count: convention, roll: :unadjusted }
+}
+
+test "prices match the Treasury's example in 31 CFR 356, and Excel's for PRICE and ODDFPRICE" {
+  treasury = quoted_bond("1990-05-15", "2020-05-15", 0.0875, :actual_actual)
+  expect price_at_yield(treasury, on("1990-05-15"), 0.0884, is_weekday).to_fixed(6) == "99.057893"
+
+  regular = quoted_bond("2007-11-15", "2017-11-15", 0.0575, :thirty_360)
+  expect price_at_yield(regular, on("2008-02-15"), 0.065, is_weekday).to_fixed(5) == "94.63436"
+
+  short_first = quoted_bond("2008-10-15", "2021-03-01", 0.0785, :actual_actual)
+  expect price_at_yield(short_first, on("2008-11-11"), 0.0625, is_weekday).to_fixed(4) == "113.5977"
+}
+
+test "a rolled payment is discounted to the day that it's paid, and earns nothing for the wait" {
+  terms = bond("2026-11-15", "2027-05-15")
+  expect is_near(
+    price_at_yield(terms, on("2026-11-15"), 0.06, is_weekday),
+    102.5 / 1.03.pow(1.0 + 2.0 / 184.0),
+  )
+  expect is_near(
+    price_at_yield(
+      Terms { ..terms, roll: :preceding, redemption: 105.0 },
+      on("2026-11-15"),
+      0.06,
+      is_weekday,
+    ),
+    107.5 / 1.03.pow(180.0 / 181.0),
+  )
+}
+
+test "a coupon that was rolled back to before settlement counts at its face value" {
+  terms = Terms { ..bond("2026-11-16", "2027-11-16"), roll: :preceding }
+  expect is_near(
+    price_at_yield(terms, on("2027-05-15"), 0.06, is_weekday),
+    2.5 + 102.5 / 1.03.pow(1.0 + 1.0 / 181.0) - 2.5 * 180.0 / 181.0,
+  )
+}
+
+test "a yield or a redemption that the formula can't use is refused" {
+  terms = bond("2027-01-15", "2057-01-15")
+  day = on("2027-02-01")
+  expect price_at_yield(
+    terms,
+    day,
+    each(-2.0, F64.infinity(), 0.0 / 0.0),
+    is_weekday,
+  ) fails :invalid_yield
+  expect price_at_yield(terms, day, -1.999999999, is_weekday) fails :overflow
+
+  redemption = each(0.0, F64.infinity(), 0.0 / 0.0)
+  expect price_at_yield(
+    Terms { ..terms, redemption },
+    day,
+    0.05,
+    is_weekday,
+  ) fails :invalid_redemption
+}

@@ -8,9 +8,11 @@ pub type Problem =
   | last_coupon_out_of_order
   | off_cycle(Date)
   | invalid_coupon_rate
+  | invalid_redemption
   | no_business_day(Date)
   | payments_collide(Date, Date)
   | not_outstanding(Date)
+  | invalid_yield
   | overflow
 
 Problem is Shown {
@@ -22,11 +24,13 @@ Problem is Shown {
       :last_coupon_out_of_order => "last_coupon has to be after the issue date and before maturity"
       :off_cycle(date) => "{date} isn't a regular coupon date: check coupon_day, and give last_coupon if the last period is odd"
       :invalid_coupon_rate => "coupon_rate has to be a finite number, and not negative"
+      :invalid_redemption => "redemption has to be a finite number above zero"
       :no_business_day(date) => "the calendar has no business day to roll {date} to"
       :payments_collide(first, second) =>
         "after rolling, the coupon of {second} wouldn't be paid later than that of {first}"
       :not_outstanding(date) =>
         "settlement on {date} has to be on or after the issue date, and before maturity"
+      :invalid_yield => "the yield has to be a finite number above -100% for each coupon period"
       :overflow => "the answer is beyond what a 64-bit float can hold"
     }
   }

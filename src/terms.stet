@@ -21,6 +21,8 @@ pub data Terms {
   // The day of the month that coupons fall on, where 31 is the end of every month. Give this if the
   // other dates are all month ends but the bond's aren't, as with June 30 and December 30.
   coupon_day: time.Day? = none,
+  // What's repaid at maturity, per 100 of face value.
+  redemption: F64 = 100.0,
   // How a payment moves if it's due on a day that isn't a business day.
   roll: Roll = :following,
 }

@@ -1,0 +1,50 @@
+// The price formula: what a buyer's payments are worth at a yield.
+
+import time { Date }
+import extra/dual { Elementary }
+import ./accrual { Accrual }
+import ./schedule { Period }
+import ./terms { Terms }
+
+// `years` is the time from settlement to the payment, by the bond's day count.
+data CashFlow { amount: F64, years: F64 }
+
+// What a buyer has once a trade settles. The calendar plays no further part.
+pub type Holding { pub readonly accrued: Accrual, flows: List<CashFlow>, periods_per_year: F64 }
+
+pub fn Holding.new(terms: Terms, periods: [Period], settlement: Date, accrued: Accrual) -> Holding {
+  // Time is added up period by period, since 30/360 counts don't add up across a month's end.
+  var years_to_start = -terms.years(accrued.period.start, settlement)
+  var flows = List<CashFlow>()
+  for period in periods {
+    if period.end <= settlement { continue }
+
+    // A coupon can be rolled back to before settlement. The buyer has paid for it in accrued
+    // interest, so it's owed to them at once.
+    years = if period.payment_date <= settlement {
+      0.0
+    } else {
+      years_to_start + terms.years(period.start, period.payment_date)
+    }
+
+    // An empty payment is left out, since zero times an overflowed discount factor would be NaN.
+    if period.coupon > 0.0 { flows.push(CashFlow { amount: period.coupon, years }) }
+    if period.end == terms.maturity { flows.push(CashFlow { amount: terms.redemption, years }) }
+    years_to_start += terms.years(period.start, period.end)
+  }
+
+  Holding { accrued, flows, periods_per_year: F64(terms.frequency.per_year) }
+}
+
+// The formula needs 1 + yield / periods_per_year to be positive.
+pub fn Holding.can_price(self, yield: F64) -> Bool { -@periods_per_year < yield < F64.infinity() }
+
+// The sum of amount / (1 + yield / periods_per_year) ^ (periods_per_year * years).
+pub fn Holding.dirty_price<T: Elementary>(self, yield: T) -> T {
+  continuous_rate = (yield / @periods_per_year).log1p() * @periods_per_year
+  var price: T = 0.0
+  for flow in @flows { price += (continuous_rate * -flow.years).exp() * flow.amount }
+  price
+}
+
+pub fn Holding.clean_price(self, yield: F64) -> F64 { @dirty_price(yield) - @accrued.interest }
