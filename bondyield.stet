@@ -1,6 +1,8 @@
 // Solves a fixed-rate bond's yield to maturity, and reports its accrued interest, modified duration
 // and convexity.
 //
+// Prices and other amounts are per 100 of face value. Rates are fractions, so 5% is 0.05.
+//
 // Each call takes the caller's calendar as `is_business_day`, which decides weekends as well as
 // holidays. It's `readonly`, so the compiler rejects one that would change anything.
 
@@ -14,6 +16,7 @@ import ./src/pricing { Holding }
 import ./src/problem
 import ./src/roll
 import ./src/schedule { is_schedule, periods_of }
+import ./src/solver { solve_yield }
 import ./src/terms as bond_terms
 
 pub type Terms = bond_terms.Terms
@@ -23,6 +26,37 @@ pub type Roll = roll.Roll
 pub type Period = schedule.Period
 pub type Accrual = accrual.Accrual
 pub type Problem = problem.Problem
+pub type Reach = problem.Reach
+
+pub data Analysis {
+  // A yearly rate as a fraction, compounded at the coupon frequency.
+  yield_to_maturity: F64,
+  accrued: Accrual,
+}
+
+// Solves for the yield at which the bond is worth `clean_price`, give or take `tolerance`. If there
+// is none, it fails with `:no_yield`, which holds the range of prices that it could reach.
+pub fn analyze(
+  terms: Terms,
+  settlement: Date,
+  clean_price: F64,
+  is_business_day: readonly fn(Date) -> Bool,
+  tolerance: F64 = 1e-9,
+) -> Analysis fails Problem {
+  claim if succeeds {
+    (
+      price_at_yield(terms, settlement, result.yield_to_maturity, is_business_day) - clean_price
+    ).abs() <= tolerance
+  }
+
+  claim if succeeds {
+    identical(result.accrued, accrued(terms, settlement, is_business_day))
+  }
+
+  holding = settle(terms, settlement, is_business_day)
+  yield = solve_yield(holding, clean_price, tolerance)
+  Analysis { yield_to_maturity: yield, accrued: holding.accrued }
+}
 
 // A calendar that's open from Monday to Friday, and has no holidays.
 pub fn is_weekday(date: Date) -> Bool { date.weekday() <= 5 }

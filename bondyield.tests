@@ -153,3 +153,81 @@ test "a yield or a redemption that the formula can't use is refused" {
     is_weekday,
   ) fails :invalid_redemption
 }
+
+fn yield_of(terms: Terms, settlement: Str, price: F64) -> F64 {
+  analyze(terms, on(settlement), price, is_weekday).yield_to_maturity
+}
+
+// Returns the range that's reported for a price that has no yield.
+fn reach_of(terms: Terms, settlement: Str, price: F64) -> Reach {
+  found = yield_of(terms, settlement, price) catch :no_yield(reach) { return reach }
+  panic("{price} has the yield {found}")
+}
+
+test "yields match Excel's examples for YIELD and ODDFYIELD" {
+  regular = quoted_bond("2007-11-15", "2016-11-15", 0.0575, :thirty_360)
+  expect yield_of(regular, "2008-02-15", 95.04287).to_fixed(7) == "0.0650000"
+
+  short_first = quoted_bond("2008-10-15", "2021-03-01", 0.0575, :thirty_360)
+  expect yield_of(short_first, "2008-11-11", 84.5).to_fixed(4) == "0.0772"
+}
+
+test "a bond at par on a coupon date yields its coupon" {
+  terms = quoted_bond("2027-02-28", "2057-02-28", 0.05, each(:thirty_360, :actual_actual))
+  expect is_near(
+    yield_of(Terms { ..terms, frequency: each(Frequency.all) }, "2030-02-28", 100.0),
+    0.05,
+  )
+}
+
+test "a yield can be zero, negative or enormous" {
+  zero_coupon = quoted_bond("2027-01-15", "2028-01-15", 0.0, :actual_actual)
+  expect is_near(yield_of(zero_coupon, "2027-07-15", 100.0), 0.0)
+  expect is_near(yield_of(zero_coupon, "2027-07-15", 125.0), -0.4)
+  expect is_near(yield_of(zero_coupon, "2028-01-14", 50.0) / 2.0.powi(185), 1.0)
+}
+
+test "a price that's too high or too low is refused, with the range that could be reached" {
+  terms = quoted_bond("2027-01-15", "2028-01-15", 0.0, :actual_actual)
+  price = each(1.0, 150.0)
+  reach = reach_of(terms, "2028-01-14", price)
+
+  // With a day left, 1 + yield / 2 can be from 2^-53 to 2^1023.
+  expect is_near(reach.lowest, 100.0 / 2.0.pow(1023.0 / 184.0))
+  expect is_near(reach.highest, 100.0 * 2.0.pow(53.0 / 184.0))
+  expect reach.nearest == if price == 1.0 { reach.lowest } else { reach.highest }
+  expect yield_of(terms, "2028-01-14", each(reach.lowest + 1e-6, reach.highest)) succeeds
+}
+
+test "a bond that costs nothing in all has no yield" {
+  terms = quoted_bond("2027-01-15", "2057-01-15", 0.0, :thirty_360)
+  expect reach_of(terms, "2027-04-15", 0.0)
+    == Reach { lowest: 0.0, highest: F64.infinity(), nearest: 0.0 }
+  expect reach_of(Terms { ..terms, coupon_rate: 0.04 }, "2027-04-15", -5.0).lowest == -1.0
+}
+
+test "a price between those of two neighboring yields needs a tolerance that covers the gap" {
+  terms = quoted_bond("2027-01-15", "2028-01-15", 0.0, :actual_actual)
+  reach = reach_of(terms, "2028-01-14", 121.0)
+  expect reach.lowest < 121.0 < reach.highest and is_near(reach.nearest, 121.0, 0.1)
+
+  gap = (reach.nearest - 121.0).abs()
+  expect analyze(terms, on("2028-01-14"), 121.0, is_weekday, tolerance: gap) succeeds
+  expect analyze(terms, on("2028-01-14"), 121.0, is_weekday, tolerance: gap * 0.99) fails :no_yield(
+    _
+  )
+}
+
+test "with no time left, the price doesn't decide a yield" {
+  terms = quoted_bond("2027-01-31", "2027-07-31", 0.05, :thirty_360)
+  expect yield_of(terms, "2027-07-30", 100.0) fails :any_yield_fits
+  expect reach_of(terms, "2027-07-30", each(99.0, 101.0))
+    == Reach { lowest: 100.0, highest: 100.0, nearest: 100.0 }
+}
+
+test "a price or a tolerance that isn't a usable number is refused" {
+  terms = bond("2027-01-15", "2030-01-15")
+  bad = each(F64.infinity(), -F64.infinity(), 0.0 / 0.0)
+  expect analyze(terms, on("2027-02-01"), bad, is_weekday) fails :invalid_price
+  expect analyze(terms, on("2027-02-01"), 99.0, is_weekday, tolerance: bad) fails :invalid_tolerance
+}

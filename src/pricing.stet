@@ -10,7 +10,11 @@ import ./terms { Terms }
 data CashFlow { amount: F64, years: F64 }
 
 // What a buyer has once a trade settles. The calendar plays no further part.
-pub type Holding { pub readonly accrued: Accrual, flows: List<CashFlow>, periods_per_year: F64 }
+pub type Holding {
+  pub readonly accrued: Accrual,
+  flows: List<CashFlow>,
+  pub readonly periods_per_year: F64,
+}
 
 pub fn Holding.new(terms: Terms, periods: [Period], settlement: Date, accrued: Accrual) -> Holding {
   // Time is added up period by period, since 30/360 counts don't add up across a month's end.

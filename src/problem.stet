@@ -2,6 +2,10 @@
 
 import time { Date }
 
+// The clean prices that yields can give a bond are above `lowest`, and up to `highest`. That's
+// infinite if no float is too high. `nearest` is the closest of them to the price that was given.
+pub data Reach { lowest: F64, highest: F64, nearest: F64 }
+
 pub type Problem =
   | maturity_not_after_issue
   | first_coupon_out_of_order
@@ -13,6 +17,10 @@ pub type Problem =
   | payments_collide(Date, Date)
   | not_outstanding(Date)
   | invalid_yield
+  | invalid_price
+  | invalid_tolerance
+  | no_yield(Reach)
+  | any_yield_fits
   | overflow
 
 Problem is Shown {
@@ -31,6 +39,10 @@ Problem is Shown {
       :not_outstanding(date) =>
         "settlement on {date} has to be on or after the issue date, and before maturity"
       :invalid_yield => "the yield has to be a finite number above -100% for each coupon period"
+      :invalid_price => "the price has to be a finite number"
+      :invalid_tolerance => "the tolerance has to be a finite number, and not negative"
+      :no_yield(Reach { lowest, highest, nearest }) => "no yield gives that price: prices run from {lowest} to {highest}, and the nearest is {nearest}"
+      :any_yield_fits => "no time is left before the last payment, so every yield gives that price"
       :overflow => "the answer is beyond what a 64-bit float can hold"
     }
   }
