@@ -32,6 +32,10 @@ pub data Analysis {
   // A yearly rate as a fraction, compounded at the coupon frequency.
   yield_to_maturity: F64,
   accrued: Accrual,
+  // -P' / P, in years, where P is the price with accrued interest as a function of the yield.
+  modified_duration: F64,
+  // P'' / P, in years squared. It isn't halved, or divided by 100.
+  convexity: F64,
 }
 
 // Solves for the yield at which the bond is worth `clean_price`, give or take `tolerance`. If there
@@ -55,7 +59,9 @@ pub fn analyze(
 
   holding = settle(terms, settlement, is_business_day)
   yield = solve_yield(holding, clean_price, tolerance)
-  Analysis { yield_to_maturity: yield, accrued: holding.accrued }
+  (modified_duration, convexity) = holding.duration_and_convexity(yield)
+  if not (modified_duration.is_finite() and convexity.is_finite()) { fail :overflow }
+  Analysis { yield_to_maturity: yield, accrued: holding.accrued, modified_duration, convexity }
 }
 
 // A calendar that's open from Monday to Friday, and has no holidays.

@@ -231,3 +231,32 @@ test "a price or a tolerance that isn't a usable number is refused" {
   expect analyze(terms, on("2027-02-01"), bad, is_weekday) fails :invalid_price
   expect analyze(terms, on("2027-02-01"), 99.0, is_weekday, tolerance: bad) fails :invalid_tolerance
 }
+
+fn analyze_at_yield(terms: Terms, settlement: Str, yield: F64) -> Analysis {
+  analyze(
+    terms,
+    on(settlement),
+    price_at_yield(terms, on(settlement), yield, is_weekday),
+    is_weekday,
+  )
+}
+
+test "modified duration matches Excel's example for MDURATION" {
+  terms = quoted_bond("2008-01-01", "2016-01-01", 0.08, :actual_actual)
+  expect analyze_at_yield(terms, "2008-01-01", 0.09).modified_duration.to_fixed(3) == "5.736"
+}
+
+// Bumped prices couldn't get this close.
+test "a zero-coupon bond's duration and convexity match their closed forms to 12 places" {
+  terms = quoted_bond("2027-01-15", "2037-01-15", 0.0, :thirty_360)
+  yield = each(-0.01, 0.0, 0.06, 0.5)
+  analysis = analyze_at_yield(terms, "2027-04-15", yield)
+  growth = 1.0 + yield / 2.0
+  expect is_near(analysis.modified_duration, 9.75 / growth)
+  expect is_near(analysis.convexity, 9.75 * 10.25 / (growth * growth))
+}
+
+test "derivatives that overflow are refused" {
+  terms = quoted_bond("2027-01-15", "2057-01-15", 0.0, :thirty_360)
+  expect analyze(terms, on("2027-01-15"), 1e305, is_weekday, tolerance: 1e300) fails :overflow
+}

@@ -1,7 +1,7 @@
 // The price formula: what a buyer's payments are worth at a yield.
 
 import time { Date }
-import extra/dual { Elementary }
+import extra/dual { Dual, Elementary }
 import ./accrual { Accrual }
 import ./schedule { Period }
 import ./terms { Terms }
@@ -44,7 +44,7 @@ pub fn Holding.new(terms: Terms, periods: [Period], settlement: Date, accrued: A
 pub fn Holding.can_price(self, yield: F64) -> Bool { -@periods_per_year < yield < F64.infinity() }
 
 // The sum of amount / (1 + yield / periods_per_year) ^ (periods_per_year * years).
-pub fn Holding.dirty_price<T: Elementary>(self, yield: T) -> T {
+fn Holding.dirty_price<T: Elementary>(self, yield: T) -> T {
   continuous_rate = (yield / @periods_per_year).log1p() * @periods_per_year
   var price: T = 0.0
   for flow in @flows { price += (continuous_rate * -flow.years).exp() * flow.amount }
@@ -52,3 +52,13 @@ pub fn Holding.dirty_price<T: Elementary>(self, yield: T) -> T {
 }
 
 pub fn Holding.clean_price(self, yield: F64) -> F64 { @dirty_price(yield) - @accrued.interest }
+
+// Returns the modified duration and the convexity. Running the price formula on a dual of duals
+// gives its first and second derivatives, with rounding as the only error.
+pub fn Holding.duration_and_convexity(self, yield: F64) -> (F64, F64) {
+  [variable] = Dual.variables(Dual.variables([yield]))
+  price = @dirty_price(variable)
+  slope = price.d[0].v
+  curvature = price.d[0].d[0]
+  (-slope / price.real(), curvature / price.real())
+}
