@@ -1,0 +1,224 @@
+// Compares the package with a slow, plain model, on generated bonds. The model calls none of the
+// package's code. It walks through dates a day at a time, and differentiates the price by hand.
+
+import bondyield { DayCount, Frequency, Roll, Terms }
+import time { Date }
+
+// Late days of the month are where conventions differ, so most bonds get one.
+table CouponDay | day: time.Day {
+  first         | 1
+  middle        | 15
+  twenty_eighth | 28
+  twenty_ninth  | 29
+  thirtieth     | 30
+  month_end     | 31
+}
+
+// The coupons of a shorter period could roll to the same day, which has a test of its own.
+type DaysInStub = Int where 5 <= it <= 500
+type RegularPeriods = Int where 0 <= it <= 12
+type BasisPoints = Int where 0 <= it <= 2_000
+
+// A recipe for a bond. An odd period is given by its days, and may be short or long.
+data Recipe {
+  frequency: Frequency,
+  day_count: DayCount,
+  roll: Roll,
+  first_month: time.Month,
+  coupon_day: CouponDay,
+  first_period: DaysInStub,
+  regular_periods: RegularPeriods,
+  odd_last_period: DaysInStub?,
+  coupon: BasisPoints,
+}
+
+fn is_open(date: Date) -> Bool { date.weekday() <= 5 and date.day != 1 }
+
+fn shifted(date: Date, days: Int) -> Date { date.plus_days(days) else panic("it's near 2028") }
+
+fn Recipe.per_year(self) -> Int {
+  match @frequency {
+    :annual => 1
+    :semiannual => 2
+    :quarterly => 4
+  }
+}
+
+// The regular date that's `count` periods after the first coupon.
+fn Recipe.regular_date(self, count: Int) -> Date {
+  first = Date { year: 2027, month: @first_month, day: 1 }
+  month = first.plus_months(count * 12 / @per_year()) else panic("it's near 2028")
+  month.with_day(@coupon_day.day)
+}
+
+// Enough regular dates to surround the bond's life.
+fn Recipe.regular_dates(self) -> List<Date> { List.filled_by(30, i => @regular_date(i - 8)) }
+
+// The issue date, and then every coupon date.
+fn Recipe.dates(self) -> List<Date> {
+  var dates: List<Date> = [shifted(@regular_date(0), -@first_period)]
+  for count in 0..=@regular_periods { dates.push(@regular_date(count)) }
+  if @odd_last_period is some(days) { dates.push(shifted(@regular_date(@regular_periods), days)) }
+  dates
+}
+
+fn Recipe.terms(self) -> Terms {
+  dates = @dates()
+  Terms {
+    issue: dates[0],
+    maturity: dates[dates.size - 1],
+    coupon_rate: F64(@coupon) / 10_000.0,
+    frequency: @frequency,
+    day_count: @day_count,
+    first_coupon: dates[1],
+    last_coupon: if @odd_last_period is none { none } else { dates[dates.size - 2] },
+    coupon_day: @coupon_day.day,
+    roll: @roll,
+  }
+}
+
+fn next_open(date: Date, step: Int) -> Date {
+  var day = date
+  while not is_open(day) { day = shifted(day, step) }
+  day
+}
+
+fn Recipe.paid_on(self, due: Date) -> Date {
+  later = next_open(due, 1)
+  earlier = next_open(due, -1)
+  match @roll {
+    :following => later
+    :modified_following => if later.month == due.month { later } else { earlier }
+    :preceding => earlier
+    :modified_preceding => if earlier.month == due.month { earlier } else { later }
+    :unadjusted => due
+  }
+}
+
+fn ends_february(date: Date) -> Bool { date.month == 2 and shifted(date, 1).month == 3 }
+
+fn Recipe.days(self, from: Date, to: Date) -> Int {
+  if @day_count is not :thirty_360 { return to.day_number() - from.day_number() }
+
+  regular = @regular_dates()
+  if regular.find(from) is some(i) and regular.find(to) is some(j) {
+    return (j - i) * 360 / @per_year()
+  }
+
+  var d1: Int = from.day, d2: Int = to.day
+  if @coupon_day.day >= 30 and ends_february(from) {
+    if ends_february(to) { d2 = 30 }
+    d1 = 30
+  }
+
+  if d2 == 31 and d1 >= 30 { d2 = 30 }
+  if d1 == 31 { d1 = 30 }
+  360 * (to.year - from.year) + 30 * (to.month - from.month) + d2 - d1
+}
+
+fn Recipe.years(self, from: Date, to: Date) -> F64 {
+  if @day_count is not :actual_actual {
+    return F64(@days(from, to)) / if @day_count is :actual_365 { 365.0 } else { 360.0 }
+  }
+
+  regular = @regular_dates()
+  var years = 0.0
+  for i in 1..regular.size {
+    overlap = time.days_between(max(from, regular[i - 1]), min(to, regular[i]))
+    length = time.days_between(regular[i - 1], regular[i])
+    if overlap > 0 { years += F64(overlap) / F64(length * @per_year()) }
+  }
+
+  years
+}
+
+fn Recipe.interest(self, from: Date, to: Date) -> F64 { F64(@coupon) / 100.0 * @years(from, to) }
+
+data Value { price: F64, slope: F64, curvature: F64 }
+
+// The price with accrued interest, and its derivatives, for a settlement in the period that ends on
+// date number `current`.
+fn Recipe.value(self, current: Int, settlement: Date, yield: F64) -> Value {
+  dates = @dates()
+  per_year = F64(@per_year())
+  growth = 1.0 + yield / per_year
+  var value = Value { price: 0.0, slope: 0.0, curvature: 0.0 }
+  for i in current..dates.size {
+    paid = @paid_on(dates[i])
+    var years = @years(dates[i - 1], paid) - @years(dates[current - 1], settlement)
+    for earlier in current..i { years += @years(dates[earlier - 1], dates[earlier]) }
+    if paid <= settlement { years = 0.0 }
+
+    amount = @interest(dates[i - 1], dates[i]) + if i == dates.size - 1 { 100.0 } else { 0.0 }
+    present = amount / growth.pow(years * per_year)
+    value.price += present
+    value.slope -= present * years / growth
+    value.curvature += present * years * (years + 1.0 / per_year) / (growth * growth)
+  }
+
+  value
+}
+
+fn agrees(a: F64, b: F64) -> Bool { (a - b).abs() <= 1e-10 * max(1.0, b.abs()) }
+
+test "the schedule agrees with the model" (recipe: Recipe) {
+  dates = recipe.dates()
+  periods = bondyield.coupon_schedule(recipe.terms(), is_open)
+  expect periods.size == dates.size - 1
+  for i, period in periods {
+    expect period.start == dates[i] and period.end == dates[i + 1]
+    expect period.payment_date == recipe.paid_on(period.end)
+    expect agrees(period.coupon, recipe.interest(period.start, period.end))
+  }
+}
+
+// Half of these settle in a period's last days, where rolling and month ends matter.
+test "accrual, price, yield, duration and convexity agree with the model" (
+  recipe: Recipe,
+  period_pick: u8,
+  day_pick: u16,
+  is_late: Bool,
+  yield_pick: BasisPoints,
+) {
+  dates = recipe.dates()
+  current = 1 + Int(period_pick) % (dates.size - 1)
+  (start, end) = (dates[current - 1], dates[current])
+  settlement = if is_late {
+    shifted(end, -1 - Int(day_pick) % 4)
+  } else {
+    shifted(start, Int(day_pick) % time.days_between(start, end))
+  }
+
+  yield = F64(yield_pick - 200) / 10_000.0
+  value = recipe.value(current, settlement, yield)
+  price = value.price - recipe.interest(start, settlement)
+  expect agrees(bondyield.price_at_yield(recipe.terms(), settlement, yield, is_open), price)
+  if value.slope.abs() < 1e-9 {
+    expect bondyield.analyze(recipe.terms(), settlement, price, is_open) fails :any_yield_fits
+    return
+  }
+
+  analysis = bondyield.analyze(recipe.terms(), settlement, price, is_open)
+  expect analysis.accrued.days == recipe.days(start, settlement)
+  expect analysis.accrued.days_in_period == recipe.days(start, end)
+  expect agrees(analysis.accrued.interest, recipe.interest(start, settlement))
+  expect agrees(analysis.yield_to_maturity, yield)
+  expect agrees(analysis.modified_duration, -value.slope / value.price)
+  expect agrees(analysis.convexity, value.curvature / value.price)
+}
+
+test "a buyer never pays more accrued interest than the coupon that they'll get" (recipe: Recipe) {
+  terms = recipe.terms()
+  for period in bondyield.coupon_schedule(terms, is_open) {
+    for day in [period.start, shifted(period.start, 1), shifted(period.end, -1)] {
+      expect 0.0 <= bondyield.accrued(terms, day, is_open).interest <= period.coupon
+    }
+  }
+}
+
+// Whatever is passed, there's no panic, and an answer is made of usable numbers.
+test "any terms at all get an answer or a refusal" (terms: Terms, settlement: Date, price: F64) {
+  analysis = bondyield.analyze(terms, settlement, price, is_open) catch _ { return }
+  expect analysis.yield_to_maturity.is_finite()
+  expect analysis.modified_duration >= 0.0 and analysis.convexity >= 0.0
+}
