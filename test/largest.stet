@@ -1,0 +1,49 @@
+// Runs the longest bond that dates allow, and the longest search of a calendar.
+
+import bondyield { DayCount, Terms, is_weekday }
+import time { Date }
+
+const settlement = Date { year: 0, month: 3, day: 31 }
+
+fn longest_bond(day_count: DayCount) -> Terms {
+  Terms {
+    issue: Date { year: 0, month: 1, day: 1 },
+    maturity: Date { year: 9999, month: 12, day: 31 },
+    coupon_rate: 0.05,
+    frequency: :quarterly,
+    day_count,
+  }
+}
+
+fn check_near(what: Str, found: F64, expected: F64) {
+  if not ((found - expected).abs() <= 1e-10) { panic("{what} is {found}, and not {expected}") }
+}
+
+fn main() {
+  for day_count in DayCount.all {
+    terms = longest_bond(day_count)
+    if bondyield.coupon_schedule(terms, is_weekday).size != 40_000 { panic("a period is missing") }
+
+    price = bondyield.price_at_yield(terms, settlement, 0.06, is_weekday)
+    check_near(
+      "the yield",
+      bondyield.analyze(terms, settlement, price, is_weekday).yield_to_maturity,
+      0.06,
+    )
+  }
+
+  // With equal periods and no rolling, it's as good as a perpetual bond, which has closed forms.
+  for day_count in [DayCount.thirty_360, :actual_actual] {
+    terms = Terms { ..longest_bond(day_count), roll: :unadjusted }
+    analysis = bondyield.analyze(terms, settlement, 80.0, is_weekday)
+    check_near("the yield", analysis.yield_to_maturity, 5.0 / 80.0)
+    check_near("the duration", analysis.modified_duration, 16.0)
+    check_near("the convexity", analysis.convexity, 2.0 * 16.0 * 16.0)
+  }
+
+  _ = bondyield.coupon_schedule(longest_bond(:thirty_360), _ => false) catch :no_business_day(_) {
+    return
+  }
+
+  panic("a calendar that never opens was accepted")
+}
