@@ -1,0 +1,24 @@
+// This file is only here for its proofs. A function that takes a calendar is proved for the
+// calendars that it's given, so these give it any set of closed days at all.
+
+import time { Date }
+import ./bondyield { Accrual, Analysis, Period, Problem, Terms }
+
+pub fn schedule_on_any_calendar(terms: Terms, closed: Set<Date>) -> List<Period> fails Problem {
+  bondyield.coupon_schedule(terms, date => not closed.has(date))
+}
+
+pub fn accrued_on_any_calendar(terms: Terms, settlement: Date, closed: Set<Date>) -> Accrual
+    fails Problem {
+  bondyield.accrued(terms, settlement, date => not closed.has(date))
+}
+
+pub fn analysis_on_any_calendar(
+  terms: Terms,
+  settlement: Date,
+  price: F64,
+  tolerance: F64,
+  closed: Set<Date>,
+) -> Analysis fails Problem {
+  bondyield.analyze(terms, settlement, price, date => not closed.has(date), tolerance)
+}
