@@ -21,3 +21,25 @@
 5. Duration and convexity are the exact derivatives of the formula that priced my bond.
 6. No payment is rolled to a day that my calendar says is closed.
 7. Looking up dates never changes my calendar.
+
+## Other rules
+- On a coupon date nothing has accrued, and that coupon is the seller's, even if it's paid later.
+  There is no ex-dividend period. Settlement needn't be on a business day.
+- A coupon that's rolled back to settlement, or before it, is the buyer's, and isn't discounted.
+- A schedule is refused if two coupons would be paid on the same day, as when a last period of a day
+  or two spans a weekend.
+- `first_coupon` has to be on the cycle that's counted back from `last_coupon`, or from maturity if
+  there's none. A date that's off the cycle is refused, and isn't taken to mean an odd last period.
+- A coupon is the rate times its period's length in years. So under actual/360 and actual/365,
+  regular coupons differ in size, and the yield is on a year of 360 or 365 days too.
+- Under 30/360, regular coupon dates are whole 30-day months apart. Otherwise, a count that starts on
+  February's last day starts from the 30th only if the bond pays on the 30th or at month ends.
+- Under actual/actual, an odd period is measured against the regular periods that it overlaps.
+- The coupon rate can't be negative, and the redemption has to be above zero.
+- A yield may be any float above -100% for each coupon period. So the top of the reported range of
+  prices is huge or infinite for most bonds, and its bottom is about minus the accrued interest. A
+  price at the very bottom is refused.
+- A price inside that range still has no yield if it falls between the prices of two neighboring
+  floats, and the tolerance covers neither.
+- If the day count leaves no time before the last payment, every yield gives the same price. That
+  price fails with `:any_yield_fits`, and others with `:no_yield`.

@@ -1,3 +1,91 @@
 # bondyield
-A Stet package that solves a bond's yield to maturity, and reports its accrued interest, modified
-duration and convexity.
+A Stet package that solves a fixed-rate bond's yield to maturity from its clean price. It also gives
+the accrued interest, and the modified duration and convexity from exact derivatives of the price.
+
+Add it to your program with `stet add PATH/TO/THIS/FOLDER finance/bondyield`, and then:
+
+```stet
+import time { Date }
+import finance/bondyield { Terms }
+
+fn main() {
+  terms = Terms {
+    issue: Date { year: 2026, month: 11, day: 15 },
+    maturity: Date { year: 2036, month: 11, day: 15 },
+    coupon_rate: 0.045,
+    frequency: :semiannual,
+    day_count: :actual_actual,
+  }
+
+  holidays = Set.of([Date { year: 2027, month: 11, day: 15 }])
+  settlement = Date { year: 2027, month: 1, day: 8 }
+  analysis = bondyield.analyze(terms, settlement, 98.5, date => {
+    bondyield.is_weekday(date) and not holidays.has(date)
+  })
+
+  Console.print(analysis.yield_to_maturity.to_fixed(6))  // 0.046888
+  Console.print(analysis.accrued.interest.to_fixed(6))  // 0.671271
+  Console.print(analysis.modified_duration.to_fixed(4))  // 7.8162
+  Console.print(analysis.convexity.to_fixed(4))  // 73.5653
+}
+```
+
+Prices and other amounts are per 100 of face value. Rates are fractions, so 5% is 0.05.
+demo/main.stet is a longer example, with a long first period and a refused price.
+
+| Call | What it returns |
+|-|-|
+| `analyze(terms, settlement, clean_price, calendar, tolerance = 1e-9)` | The yield, the accrual, the modified duration and the convexity |
+| `price_at_yield(terms, settlement, yield, calendar)` | The clean price |
+| `accrued(terms, settlement, calendar)` | The current period, its days, and the days and interest accrued |
+| `coupon_schedule(terms, calendar)` | Each period's start, end, payment date and coupon |
+
+The calendar is a function that says whether a date is a business day. It decides weekends as well
+as holidays, and `is_weekday` is one that has no holidays.
+
+A call that can't answer fails with a `Problem`, which prints as a sentence. If no yield gives the
+price, that's `:no_yield(reach)`, where `reach.lowest` and `reach.highest` are the range of clean
+prices that it could reach, and `reach.nearest` is the closest that it came.
+
+## Terms
+| Field | Meaning |
+|-|-|
+| `issue`, `maturity` | The day that interest starts, and the day that the bond is due |
+| `coupon_rate` | The yearly rate, which may be zero |
+| `frequency` | `:annual`, `:semiannual` or `:quarterly` |
+| `day_count` | `:thirty_360` (US), `:actual_360`, `:actual_365` or `:actual_actual` (ICMA) |
+| `first_coupon` | Give it for a long first period. Without it, the first period is regular or short |
+| `last_coupon` | The last coupon date before maturity. Give it for a short or a long last period |
+| `coupon_day` | The day of the month that coupons fall on, if the dates above don't show it. A bond whose coupon dates are all month ends is otherwise taken to pay at the end of each month |
+| `redemption` | What's repaid at maturity. The default is 100 |
+| `roll` | `:following` (the default), `:modified_following`, `:preceding`, `:modified_preceding` or `:unadjusted` |
+
+## The price formula
+With f coupons a year, and each payment t years from settlement by the bond's day count:
+
+    P = clean price + accrued interest = sum of payment / (1 + yield / f) ^ (f * t)
+    modified duration = -P' / P        convexity = P'' / P
+
+Interest accrues between the unrolled coupon dates, and t runs to the rolled payment date. Quoted
+("street") yields ignore weekends and holidays, so use `roll: :unadjusted` to compare with them.
+NOTES.md has the finer conventions.
+
+## What's proved
+These hold for any terms, and any calendar that gives the same answer each time that it's asked.
+- A schedule that's returned runs from the issue date to the maturity date with no gaps. Its period
+  dates and its payment dates are both strictly increasing.
+- Each payment date is a business day, unless the roll is `:unadjusted`.
+- If a bond has a schedule, each settlement date from issue to the day before maturity is in exactly
+  one period, and that's the period that's reported. Any other date is refused.
+- Accrued days are never negative, and never more than the days in the period.
+
+**Checked on every call:** a yield is returned only if `price_at_yield` takes it back to within the
+tolerance of your price. It's proved that no answer skips this check.
+
+**Checked by the compiler:** the calendar is a `readonly` function, so a program whose lookups would
+change it doesn't build.
+
+**Only tested:** that valid terms are accepted, which dates the coupons fall on and roll to, the day
+counts, the amounts, the price formula, duration and convexity, that a yield is found when there is
+one, and the range that's reported when there isn't. The tests use published examples, closed forms,
+a plain model on generated bonds, and a bond of 40,000 coupons.
