@@ -206,6 +206,11 @@ test "a bond that costs nothing in all has no yield" {
   expect reach_of(Terms { ..terms, coupon_rate: 0.04 }, "2027-04-15", -5.0).lowest == -1.0
 }
 
+test "a price that's only just above the bottom of the range has a yield" {
+  terms = quoted_bond("2027-01-15", "2028-01-15", 0.0, :thirty_360)
+  expect is_near(yield_of(terms, "2027-01-15", 1e-38) / 2e20, 1.0)
+}
+
 test "a price between those of two neighboring yields needs a tolerance that covers the gap" {
   terms = quoted_bond("2027-01-15", "2028-01-15", 0.0, :actual_actual)
   reach = reach_of(terms, "2028-01-14", 121.0)
@@ -218,11 +223,50 @@ test "a price between those of two neighboring yields needs a tolerance that cov
   )
 }
 
+test "of two neighboring yields, the one that's nearer in price is chosen" {
+  terms = quoted_bond("2027-01-15", "2028-01-15", 0.0, :actual_actual)
+  day = on("2028-01-14")
+
+  // Just above -200%, one step between floats moves the price by about 0.1.
+  low = -2.0 + F64(each(1..=8)) * F64.epsilon()
+  high = low.nextafter(0.0)
+  (nearer, farther) = each((low, high), (high, low))
+  nearest = price_at_yield(terms, day, nearer, is_weekday)
+  price = 0.51 * nearest + 0.49 * price_at_yield(terms, day, farther, is_weekday)
+  expect analyze(terms, day, price, is_weekday, tolerance: 1.0).yield_to_maturity == nearer
+  expect reach_of(terms, "2028-01-14", price).nearest == nearest
+}
+
+test "the tolerance is 1e-9 unless it's given" {
+  terms = quoted_bond("2027-01-15", "2028-01-15", 0.0, :actual_actual)
+  highest = reach_of(terms, "2028-01-14", 150.0).highest
+  expect yield_of(terms, "2028-01-14", highest + 0.999e-9) succeeds
+  expect yield_of(terms, "2028-01-14", highest + 1.001e-9) fails :no_yield(_)
+}
+
+test "a tolerance of zero asks for the exact price" {
+  terms = bond("2027-01-15", "2030-01-15")
+  day = on("2027-02-01")
+  price = price_at_yield(terms, day, each(-0.01, 0.0, 0.06, 3.0), is_weekday)
+  found = analyze(terms, day, price, is_weekday, tolerance: 0.0).yield_to_maturity
+  expect price_at_yield(terms, day, found, is_weekday) == price
+}
+
+test "a tolerance below zero is refused" {
+  terms = bond("2027-01-15", "2030-01-15")
+  tolerance = each(-1e-300, -0.5, -2.0)
+  expect analyze(terms, on("2027-02-01"), 99.0, is_weekday, tolerance) fails :invalid_tolerance
+}
+
 test "with no time left, the price doesn't decide a yield" {
   terms = quoted_bond("2027-01-31", "2027-07-31", 0.05, :thirty_360)
   expect yield_of(terms, "2027-07-30", 100.0) fails :any_yield_fits
   expect reach_of(terms, "2027-07-30", each(99.0, 101.0))
     == Reach { lowest: 100.0, highest: 100.0, nearest: 100.0 }
+
+  side = each(-1.0, 1.0)
+  expect yield_of(terms, "2027-07-30", 100.0 + side * 0.999e-9) fails :any_yield_fits
+  expect yield_of(terms, "2027-07-30", 100.0 + side * 1.001e-9) fails :no_yield(_)
 }
 
 test "a price or a tolerance that isn't a usable number is refused" {
