@@ -10,6 +10,11 @@ test "payments are rolled, and the periods still end on the maturity date" {
     == ["2026-11-15 2027-05-15 2027-05-17", "2027-05-15 2027-11-15 2027-11-16"]
 }
 
+test "unless the terms say otherwise, a payment rolls forward, even into the next month" {
+  periods = coupon_schedule(bond("2027-01-31", "2027-07-31"), is_weekday)
+  expect periods[0].payment_date == on("2027-08-02")
+}
+
 test "the calendar decides which days are the weekend" {
   periods = coupon_schedule(bond("2026-11-14", "2027-05-14"), date => date.weekday() is not (5 | 6))
   expect periods[0].payment_date == on("2027-05-16")
@@ -152,6 +157,31 @@ test "a yield or a redemption that the formula can't use is refused" {
     0.05,
     is_weekday,
   ) fails :invalid_redemption
+}
+
+test "a redemption has to be above zero, however slightly" {
+  terms = quoted_bond("2027-01-15", "2028-01-15", 0.0, :thirty_360)
+  day = on("2027-01-15")
+  expect price_at_yield(Terms { ..terms, redemption: 1e-300 }, day, 0.0, is_weekday) == 1e-300
+  expect analyze(
+    Terms { ..terms, redemption: each(-1e-300, -100.0) },
+    day,
+    99.0,
+    is_weekday,
+  ) fails :invalid_redemption
+}
+
+test "at each frequency, yields stop just above -100% for a period" {
+  (frequency, floor) = each((Frequency.annual, -1.0), (:semiannual, -2.0), (:quarterly, -4.0))
+  terms = Terms { ..bond("2027-01-15", "2028-01-15"), frequency }
+  day = on("2027-02-01")
+  expect price_at_yield(terms, day, floor, is_weekday) fails :invalid_yield
+  expect price_at_yield(terms, day, floor.nextafter(0.0), is_weekday) succeeds
+}
+
+test "even a tiny coupon counts toward the price" {
+  terms = quoted_bond("2027-01-15", "2028-01-15", 1e-12, :thirty_360)
+  expect is_near(price_at_yield(terms, on("2027-01-15"), 0.0, is_weekday), 100.0 + 1e-10)
 }
 
 fn yield_of(terms: Terms, settlement: Str, price: F64) -> F64 {
@@ -303,4 +333,7 @@ test "a zero-coupon bond's duration and convexity match their closed forms to 12
 test "derivatives that overflow are refused" {
   terms = quoted_bond("2027-01-15", "2057-01-15", 0.0, :thirty_360)
   expect analyze(terms, on("2027-01-15"), 1e305, is_weekday, tolerance: 1e300) fails :overflow
+
+  // Here the first derivative fits in a float, and only the second doesn't.
+  expect analyze(terms, on("2027-01-15"), 1e298, is_weekday, tolerance: 1e293) fails :overflow
 }

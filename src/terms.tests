@@ -31,6 +31,30 @@ test "a bond that matures at a month's end pays at month ends, unless its terms 
   expect dates(Terms { ..terms, first_coupon: on("2028-08-30") }) == "2028-08-30 2029-02-28"
 }
 
+test "a date that February cut short takes its coupon day from the other date" {
+  terms = Terms { ..bond("2026-10-01", "2028-08-30"), first_coupon: on("2027-02-28") }
+  expect dates(terms) == "2027-02-28 2027-08-30 2028-02-29 2028-08-30"
+  expect dates(Terms { ..terms, maturity: on("2028-02-28") }) == "2027-02-28 2027-08-28 2028-02-28"
+  expect dates(Terms { ..terms, maturity: on("2028-02-29") }) == "2027-02-28 2027-08-31 2028-02-29"
+  expect dates(Terms { ..terms, last_coupon: on("2027-08-29") })
+    == "2027-02-28 2027-08-29 2028-08-30"
+}
+
+test "first_coupon may be last_coupon, but can't come after it" {
+  terms = Terms { ..bond("2027-03-15", "2029-03-15"), last_coupon: on("2028-03-15") }
+  expect dates(Terms { ..terms, first_coupon: on("2028-03-15") }) == "2028-03-15 2029-03-15"
+  expect Terms {
+    ..terms,
+    first_coupon: on(each("2028-03-16", "2028-09-15", "2029-03-15")),
+  }.coupon_dates() fails :first_coupon_out_of_order
+}
+
+test "the date that's off the cycle is the one that's reported" {
+  terms = Terms { ..bond("2027-03-15", "2029-03-15"), first_coupon: on("2027-09-20") }
+  expect Terms { ..terms, coupon_day: 15 }.date_problem() == :off_cycle(on("2027-09-20"))
+  expect Terms { ..terms, coupon_day: 20 }.date_problem() == :off_cycle(on("2029-03-15"))
+}
+
 test "dates that contradict each other are refused" {
   terms = bond("2027-03-15", "2029-03-15")
   expect bond("2027-03-15", each("2027-03-15", "2026-03-15"))
