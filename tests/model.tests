@@ -18,18 +18,23 @@ table CouponDay | day: time.Day {
 type DaysInStub = Int where 5 <= it <= 500
 type RegularPeriods = Int where 0 <= it <= 12
 type BasisPoints = Int where 0 <= it <= 2_000
+type CommonOrLeapYear = Int where 2027 <= it <= 2028
 
 // A recipe for a bond. An odd period is given by its days, and may be short or long.
 data Recipe {
   frequency: Frequency,
   day_count: DayCount,
   roll: Roll,
+  first_year: CommonOrLeapYear,
   first_month: time.Month,
   coupon_day: CouponDay,
-  first_period: DaysInStub,
+  odd_first_period: DaysInStub?,
   regular_periods: RegularPeriods,
   odd_last_period: DaysInStub?,
   coupon: BasisPoints,
+  // Unless these are true, the terms leave out what the package should be able to infer.
+  always_gives_first_coupon: Bool,
+  always_gives_coupon_day: Bool,
 }
 
 fn is_open(date: Date) -> Bool { date.weekday() <= 5 and date.day != 1 }
@@ -46,7 +51,7 @@ fn Recipe.per_year(self) -> Int {
 
 // The regular date that's `count` periods after the first coupon.
 fn Recipe.regular_date(self, count: Int) -> Date {
-  first = Date { year: 2027, month: @first_month, day: 1 }
+  first = Date { year: @first_year, month: @first_month, day: 1 }
   month = first.plus_months(count * 12 / @per_year()) else panic("it's near 2028")
   month.with_day(@coupon_day.day)
 }
@@ -56,23 +61,36 @@ fn Recipe.regular_dates(self) -> List<Date> { List.filled_by(30, i => @regular_d
 
 // The issue date, and then every coupon date.
 fn Recipe.dates(self) -> List<Date> {
-  var dates: List<Date> = [shifted(@regular_date(0), -@first_period)]
+  issue = @odd_first_period.map(days => shifted(@regular_date(0), -days)) else @regular_date(-1)
+  var dates: List<Date> = [issue]
   for count in 0..=@regular_periods { dates.push(@regular_date(count)) }
   if @odd_last_period is some(days) { dates.push(shifted(@regular_date(@regular_periods), days)) }
   dates
 }
 
+fn ends_month(date: Date) -> Bool { shifted(date, 1).day == 1 }
+
+// The terms that a caller would write after reading README.md.
 fn Recipe.terms(self) -> Terms {
   dates = @dates()
+  gives_first_coupon = @always_gives_first_coupon or dates[0] < @regular_date(-1)
+  shows_coupon_day = @coupon_day is :month_end
+    or not ends_month(@regular_date(@regular_periods))
+    or (gives_first_coupon and not ends_month(dates[1]))
+
   Terms {
     issue: dates[0],
     maturity: dates[dates.size - 1],
     coupon_rate: F64(@coupon) / 10_000.0,
     frequency: @frequency,
     day_count: @day_count,
-    first_coupon: dates[1],
+    first_coupon: if gives_first_coupon { dates[1] } else { none },
     last_coupon: if @odd_last_period is none { none } else { dates[dates.size - 2] },
-    coupon_day: @coupon_day.day,
+    coupon_day: if @always_gives_coupon_day or not shows_coupon_day {
+      @coupon_day.day
+    } else {
+      none
+    },
     roll: @roll,
   }
 }
@@ -95,7 +113,7 @@ fn Recipe.paid_on(self, due: Date) -> Date {
   }
 }
 
-fn ends_february(date: Date) -> Bool { date.month == 2 and shifted(date, 1).month == 3 }
+fn ends_february(date: Date) -> Bool { date.month == 2 and ends_month(date) }
 
 fn Recipe.days(self, from: Date, to: Date) -> Int {
   if @day_count is not :thirty_360 { return to.day_number() - from.day_number() }
@@ -169,6 +187,35 @@ test "the schedule agrees with the model" (recipe: Recipe) {
     expect period.start == dates[i] and period.end == dates[i + 1]
     expect period.payment_date == recipe.paid_on(period.end)
     expect agrees(period.coupon, recipe.interest(period.start, period.end))
+  }
+}
+
+// Few generated bonds have a date that February cuts short, so this tries every month and day.
+test "coupon dates are inferred as the model has them, for every short bond" {
+  recipe = Recipe {
+    frequency: each(Frequency.all),
+    day_count: :thirty_360,
+    roll: :unadjusted,
+    first_year: each(2027, 2028),
+    first_month: each(1..=12),
+    coupon_day: each(CouponDay.all),
+    odd_first_period: none,
+    regular_periods: 0,
+    odd_last_period: none,
+    coupon: 500,
+    always_gives_first_coupon: false,
+    always_gives_coupon_day: false,
+  }
+
+  odd_periods: List<DaysInStub?> = [none, 5, 400]
+  for regular_periods in 0..=4 {
+    for odd_first_period in odd_periods {
+      for odd_last_period in odd_periods {
+        bond = Recipe { ..recipe, regular_periods, odd_first_period, odd_last_period }
+        periods = bondyield.coupon_schedule(bond.terms(), is_open)
+        expect periods.map(period => period.end) == bond.dates()[1..]
+      }
+    }
   }
 }
 
