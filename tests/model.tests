@@ -190,21 +190,29 @@ test "the schedule agrees with the model" (recipe: Recipe) {
   }
 }
 
+const one_period_bond = Recipe {
+  frequency: :semiannual,
+  day_count: :thirty_360,
+  roll: :unadjusted,
+  first_year: 2027,
+  first_month: 1,
+  coupon_day: :middle,
+  odd_first_period: none,
+  regular_periods: 0,
+  odd_last_period: none,
+  coupon: 500,
+  always_gives_first_coupon: false,
+  always_gives_coupon_day: false,
+}
+
 // Few generated bonds have a date that February cuts short, so this tries every month and day.
 test "coupon dates are inferred as the model has them, for every short bond" {
   recipe = Recipe {
+    ..one_period_bond,
     frequency: each(Frequency.all),
-    day_count: :thirty_360,
-    roll: :unadjusted,
     first_year: each(2027, 2028),
     first_month: each(1..=12),
     coupon_day: each(CouponDay.all),
-    odd_first_period: none,
-    regular_periods: 0,
-    odd_last_period: none,
-    coupon: 500,
-    always_gives_first_coupon: false,
-    always_gives_coupon_day: false,
   }
 
   odd_periods: List<DaysInStub?> = [none, 5, 400]
@@ -219,39 +227,86 @@ test "coupon dates are inferred as the model has them, for every short bond" {
   }
 }
 
+// A purchase that settles in the period that ends on the bond's date number `current`.
+data Trade { recipe: Recipe, current: Int, settlement: Date }
+
 // Half of these settle in a period's last days, where rolling and month ends matter.
-test "accrual, price, yield, duration and convexity agree with the model" (
-  recipe: Recipe,
-  period_pick: u8,
-  day_pick: u16,
-  is_late: Bool,
-  yield_pick: BasisPoints,
-) {
-  dates = recipe.dates()
-  current = 1 + Int(period_pick) % (dates.size - 1)
+data TradeRecipe { recipe: Recipe, period_pick: u8, day_pick: u16, is_late: Bool }
+
+fn TradeRecipe.trade(self) -> Trade {
+  dates = @recipe.dates()
+  current = 1 + Int(@period_pick) % (dates.size - 1)
   (start, end) = (dates[current - 1], dates[current])
-  settlement = if is_late {
-    shifted(end, -1 - Int(day_pick) % 4)
+  settlement = if @is_late {
+    shifted(end, -1 - Int(@day_pick) % 4)
   } else {
-    shifted(start, Int(day_pick) % time.days_between(start, end))
+    shifted(start, Int(@day_pick) % time.days_between(start, end))
   }
 
-  yield = F64(yield_pick - 200) / 10_000.0
-  value = recipe.value(current, settlement, yield)
-  price = value.price - recipe.interest(start, settlement)
+  Trade { recipe: @recipe, current, settlement }
+}
+
+fn Trade.value(self, yield: F64) -> Value { @recipe.value(@current, @settlement, yield) }
+
+fn Trade.accrued_interest(self) -> F64 {
+  @recipe.interest(@recipe.dates()[@current - 1], @settlement)
+}
+
+fn Trade.clean_price(self, yield: F64) -> F64 { @value(yield).price - @accrued_interest() }
+
+fn Trade.has_time_left(self) -> Bool { @value(0.0).slope.abs() >= 1e-9 }
+
+fn expect_to_agree(trade: Trade, yield: F64) {
+  Trade { recipe, current, settlement } = trade
+  price = trade.clean_price(yield)
   expect agrees(bondyield.price_at_yield(recipe.terms(), settlement, yield, is_open), price)
-  if value.slope.abs() < 1e-9 {
+  if not trade.has_time_left() {
     expect bondyield.analyze(recipe.terms(), settlement, price, is_open) fails :any_yield_fits
     return
   }
 
+  dates = recipe.dates()
+  value = trade.value(yield)
   analysis = bondyield.analyze(recipe.terms(), settlement, price, is_open)
-  expect analysis.accrued.days == recipe.days(start, settlement)
-  expect analysis.accrued.days_in_period == recipe.days(start, end)
-  expect agrees(analysis.accrued.interest, recipe.interest(start, settlement))
+  expect analysis.accrued.days == recipe.days(dates[current - 1], settlement)
+  expect analysis.accrued.days_in_period == recipe.days(dates[current - 1], dates[current])
+  expect agrees(analysis.accrued.interest, trade.accrued_interest())
   expect agrees(analysis.yield_to_maturity, yield)
   expect agrees(analysis.modified_duration, -value.slope / value.price)
   expect agrees(analysis.convexity, value.curvature / value.price)
+}
+
+test "accrual, price, yield, duration and convexity agree with the model" (
+  recipe: TradeRecipe,
+  yield_pick: BasisPoints,
+) {
+  expect_to_agree(recipe.trade(), F64(yield_pick - 200) / 10_000.0)
+}
+
+// Few generated trades have no time left. That takes a last payment that's rolled back to
+// settlement or before it, or a day that 30/360 doesn't count.
+test "a bond's last days agree with the model, including those that have no time left" {
+  var with_no_time_left = 0
+  day_count = each(DayCount.all)
+  for roll in Roll.all {
+    for coupon_day in CouponDay.all {
+      for first_month in 1..=12 {
+        recipe = Recipe { ..one_period_bond, day_count, roll, coupon_day, first_month }
+        for days_left in 1..=4 {
+          trade = Trade {
+            recipe,
+            current: 1,
+            settlement: shifted(recipe.regular_date(0), -days_left),
+          }
+
+          expect_to_agree(trade, 0.06)
+          if not trade.has_time_left() { with_no_time_left += 1 }
+        }
+      }
+    }
+  }
+
+  expect with_no_time_left > 0
 }
 
 test "a buyer never pays more accrued interest than the coupon that they'll get" (recipe: Recipe) {
