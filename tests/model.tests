@@ -1,7 +1,7 @@
 // Compares the package with a slow, plain model, on generated bonds. The model calls none of the
 // package's code. It walks through dates a day at a time, and differentiates the price by hand.
 
-import bondyield { DayCount, Frequency, Roll, Terms }
+import bondyield { DayCount, Frequency, Reach, Roll, Terms }
 import time { Date }
 
 // Late days of the month are where conventions differ, so most bonds get one.
@@ -168,7 +168,9 @@ fn Recipe.value(self, current: Int, settlement: Date, yield: F64) -> Value {
     if paid <= settlement { years = 0.0 }
 
     amount = @interest(dates[i - 1], dates[i]) + if i == dates.size - 1 { 100.0 } else { 0.0 }
-    present = amount / growth.pow(years * per_year)
+    if amount == 0.0 { continue }  // An extreme yield would make this zero times infinity.
+
+    present = amount * growth.pow(-years * per_year)
     value.price += present
     value.slope -= present * years / growth
     value.curvature += present * years * (years + 1.0 / per_year) / (growth * growth)
@@ -177,7 +179,9 @@ fn Recipe.value(self, current: Int, settlement: Date, yield: F64) -> Value {
   value
 }
 
-fn agrees(a: F64, b: F64) -> Bool { (a - b).abs() <= 1e-10 * max(1.0, b.abs()) }
+fn agrees(a: F64, b: F64) -> Bool {
+  if b.is_finite() { (a - b).abs() <= 1e-10 * max(1.0, b.abs()) } else { a == b }
+}
 
 test "the schedule agrees with the model" (recipe: Recipe) {
   dates = recipe.dates()
@@ -307,6 +311,81 @@ test "a bond's last days agree with the model, including those that have no time
   }
 
   expect with_no_time_left > 0
+}
+
+// The prices at the highest and the lowest yield that a float can hold.
+fn Trade.lowest_price(self) -> F64 { @clean_price(F64.max_value()) }
+
+fn Trade.highest_price(self) -> F64 { @clean_price(F64(-@recipe.per_year()).nextafter(0.0)) }
+
+// Returns the range that's reported for a price that has no yield, and compares it with the
+// model's.
+fn Trade.checked_reach(self, price: F64) -> Reach {
+  found = bondyield.analyze(@recipe.terms(), @settlement, price, is_open) catch :no_yield(reach) {
+    expect agrees(reach.lowest, @lowest_price()) and agrees(reach.highest, @highest_price())
+    return reach
+  }
+
+  panic("{price} has the yield {found.yield_to_maturity}")
+}
+
+type PowerOfTen = Int where -8 <= it <= 8
+
+test "a price outside the model's range is refused, with that range and its nearer end" (
+  recipe: TradeRecipe,
+  excess: PowerOfTen,
+) {
+  trade = recipe.trade()
+  margin = 10.0.powi(excess)
+  below = trade.checked_reach(trade.lowest_price() - margin)
+  expect below.nearest == below.lowest
+
+  too_high = trade.highest_price() * (1.0 + margin)
+  if too_high.is_finite() {
+    above = trade.checked_reach(too_high)
+    expect above.nearest == above.highest
+  }
+}
+
+// 1 + yield / per_year is 2 to this power, and up to twice that.
+type Doublings = Int where -53 <= it <= 1_020
+
+test "the price of any yield, however extreme, is solved" (
+  recipe: TradeRecipe,
+  doublings: Doublings,
+  fraction: u16,
+) {
+  trade = recipe.trade()
+  terms = trade.recipe.terms()
+  growth = 2.0.powi(doublings) * (1.0 + F64(fraction) / 65_536.0)
+  yield = (growth - 1.0) * F64(trade.recipe.per_year())
+  price = bondyield.price_at_yield(terms, trade.settlement, yield, is_open) catch :overflow {
+    F64.infinity()
+  }
+
+  expect agrees(price, trade.clean_price(yield))
+  if not price.is_finite() { return }
+
+  analysis = bondyield.analyze(terms, trade.settlement, price, is_open) catch problem {
+    // NOTES.md gives these three reasons to refuse a price that has a yield.
+    expect match problem {
+      :any_yield_fits => not trade.has_time_left()
+      :no_yield(reach) => price == reach.lowest and agrees(price, trade.lowest_price())
+      :overflow => trade.value(yield).curvature > 1e300
+      else => false
+    }
+
+    return
+  }
+
+  value = trade.value(analysis.yield_to_maturity)
+  expect agrees(value.price - trade.accrued_interest(), price)
+
+  // Where the last float above zero underflows, the model may round down and have only 0 / 0.
+  if value.price == 0.0 { return }
+
+  expect agrees(analysis.modified_duration, -value.slope / value.price)
+  expect agrees(analysis.convexity, value.curvature / value.price)
 }
 
 test "a buyer never pays more accrued interest than the coupon that they'll get" (recipe: Recipe) {
