@@ -27,10 +27,51 @@ pub data Terms {
   roll: Roll = :following,
 }
 
+// The next few functions are the rules for a bond's dates, as claims state them. They share nothing
+// with the code below on purpose, so that one slip can't change both.
+
+// Whether `date` is a regular coupon date if the bond pays on `day`, or at a shorter month's end.
+internal spec fn Terms.is_regular(self, date: Date, day: Int) -> Bool {
+  last = @last_coupon else @maturity
+  months = 12 * (last.year - date.year) + last.month - date.month
+  date.day == min(day, time.days_in_month(date.year, date.month)) and match @frequency {
+    :annual => months.floor_mod(12) == 0
+    :semiannual => months.floor_mod(6) == 0
+    :quarterly => months.floor_mod(3) == 0
+  }
+}
+
+// Whether paying on this day of the month agrees with all that the terms give.
+internal spec fn Terms.could_pay_on(self, day: Int) -> Bool {
+  @is_regular(@last_coupon else @maturity, day)
+    and (if @first_coupon is some(first) { @is_regular(first, day) })
+    and (if @coupon_day is some(given) { day == given })
+}
+
+internal spec fn Terms.has_valid_dates(self) -> Bool {
+  @issue < @maturity
+    and (if @last_coupon is some(last) { @issue < last < @maturity })
+    and (if @first_coupon is some(first) { @issue < first <= (@last_coupon else @maturity) })
+    and any day in 1..=31 { @could_pay_on(day) }
+}
+
+// The claim on `cycle` says which day of the month that is.
+internal spec fn Terms.is_coupon_date(self, date: Date) -> Bool {
+  date == @maturity
+    or (@issue < date <= (@last_coupon else @maturity)
+      and (if @first_coupon is some(first) { first <= date })
+      and @is_regular(date, @cycle().day))
+}
+
 // Regular coupon dates are counted back from this one.
 fn Terms.last_regular_date(self) -> Date { @last_coupon else @maturity }
 
 internal fn Terms.cycle(self) -> Cycle {
+  // Month ends can agree with several days, and then the bond pays on the latest.
+  claim every day in 1..=31 {
+    if @could_pay_on(day) { @could_pay_on(result.day) and day <= result.day }
+  }
+
   last = @last_regular_date()
   first = @first_coupon else last
   implied_day = if is_month_end(first) and is_month_end(last) {
@@ -57,6 +98,8 @@ internal fn Terms.interest(self, from: Date, to: Date) -> F64 {
 
 // Returns what's wrong with the dates, if they contradict each other.
 fn Terms.date_problem(self) -> Problem? {
+  claim (result is none) == @has_valid_dates()
+
   if @maturity <= @issue { return :maturity_not_after_issue }
   if @last_coupon is some(date) and not (@issue < date < @maturity) {
     return :last_coupon_out_of_order
@@ -75,6 +118,16 @@ fn Terms.date_problem(self) -> Problem? {
 // Returns the day that each coupon period ends, before any rolling.
 internal fn Terms.coupon_dates(self) -> List<Date> {
   claim fails == (@date_problem() is not none)
+  claim if succeeds {
+    every date in result { @is_coupon_date(date) }
+  }
+
+  claim if succeeds {
+    every date: Date {
+      if @is_coupon_date(date) { result.has(date) }
+    }
+  }
+
   claim if succeeds {
     result.size > 0 and @issue < result[0] and result[result.size - 1] == @maturity
   }
@@ -95,6 +148,13 @@ internal fn Terms.coupon_dates(self) -> List<Date> {
   var dates = List<Date>()
   while month < cycle.anchor_month {
     invariant every date in dates { month_number(date) < min(month, cycle.anchor_month) }
+    invariant month >= 0 and (month - cycle.anchor_month).floor_mod(step) == 0
+    invariant month <= cycle.anchor_month
+    invariant @is_coupon_date(cycle.date_in(month))
+    invariant every date in dates { @is_coupon_date(date) }
+    invariant every date: Date {
+      if @is_coupon_date(date) and month_number(date) < month { dates.has(date) }
+    }
 
     dates.push(cycle.date_in(month))
     month += step
