@@ -27,6 +27,16 @@ test "a modified rule can use the month's first and last days" {
   expect paid_on("2027-10-03", :modified_preceding) == on("2027-10-01")
 }
 
+test "a closure of several months is crossed, and a modified rule then turns around" {
+  (roll, paid) = each(
+    (Roll.following, "2027-07-01"),
+    (:modified_following, "2027-03-31"),
+    (:preceding, "2027-03-31"),
+    (:modified_preceding, "2027-07-01"),
+  )
+  expect rolled(on("2027-05-15"), roll, date => date.month is not 4..=6) == on(paid)
+}
+
 test "the search stops where dates do" {
   expect rolled(on("9999-12-01"), :following, _ => false) is none
   expect rolled(on("0000-02-01"), :preceding, _ => false) is none
