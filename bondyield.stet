@@ -14,8 +14,10 @@ import ./src/cycle
 import ./src/day_count
 import ./src/pricing { Holding }
 import ./src/problem
-import ./src/roll
-import ./src/schedule { is_schedule, periods_of }
+import ./src/roll { is_rolled }
+import ./src/schedule {
+  ends_on_coupon_dates, has_valid_dates_and_rate, is_schedule, periods_of, prevents_schedule,
+}
 import ./src/solver { solve_yield }
 import ./src/terms as bond_terms
 
@@ -74,6 +76,17 @@ pub fn coupon_schedule(terms: Terms, is_business_day: readonly fn(Date) -> Bool)
   claim if succeeds and terms.roll is not :unadjusted {
     every period in result { is_business_day(period.payment_date) }
   }
+
+  claim if succeeds { has_valid_dates_and_rate(terms) }
+  claim if succeeds { ends_on_coupon_dates(result, terms) }
+  claim if succeeds {
+    every period in result {
+      is_rolled(period.payment_date, period.end, terms.roll, is_business_day)
+    }
+  }
+
+  // So terms that have none of these faults are accepted.
+  claim if fails problem { prevents_schedule(problem, terms, is_business_day) }
 
   periods_of(terms, is_business_day)
 }

@@ -35,6 +35,8 @@ pub fn Cycle.has(self, date: Date) -> Bool {
 // Returns the month of the cycle's latest date that isn't after `date`. It's negative if that falls
 // before the year 0.
 pub fn Cycle.latest_month(self, date: Date) -> Int {
+  claim 0 <= month_number(date) - result <= @frequency.months
+
   month = month_number(date)
   latest = if date.day < @date_in(month).day { month - 1 } else { month }
   latest - (latest - @anchor_month).floor_mod(@frequency.months)
@@ -42,18 +44,39 @@ pub fn Cycle.latest_month(self, date: Date) -> Int {
 
 // Measures time in regular periods. Each day counts as an equal share of the period that it's in.
 pub fn Cycle.periods_between(self, from: Date, to: Date) -> F64 {
+  // This is loose, since it only has to show that a coupon can't overflow.
+  claim -1e5 <= result <= 1e5
+
   whole_periods = (@latest_month(to) - @latest_month(from)) / @frequency.months
+  prove -41_000 <= whole_periods <= 41_000
+  prove -41_000.0 <= F64(whole_periods) <= 41_000.0
+  prove -10.0 <= @share_elapsed(to) <= 10.0
+  prove -10.0 <= @share_elapsed(from) <= 10.0
+  proof total_is_bounded(F64(whole_periods), @share_elapsed(to), @share_elapsed(from))
   F64(whole_periods) + (@share_elapsed(to) - @share_elapsed(from))
+}
+
+proof fn total_is_bounded(whole: F64, added: F64, removed: F64) {
+  require -41_000.0 <= whole <= 41_000.0, -10.0 <= added <= 10.0, -10.0 <= removed <= 10.0
+  claim -1e5 <= whole + (added - removed) <= 1e5
 }
 
 // Returns how far a date is through its regular period, from 0 up to 1. This doesn't use Dates for
 // the period's ends, since they may be outside the years that a Date can hold.
 fn Cycle.share_elapsed(self, date: Date) -> F64 {
+  // This is loose too, and is only there for the claim on `periods_between`.
+  claim -10.0 <= result <= 10.0
+
   start = @latest_month(date)
   end = start + @frequency.months
   start_day = min(@day, days_in(start))
   elapsed = days_in_months(start, month_number(date)) + date.day - start_day
   length = days_in_months(start, end) + min(@day, days_in(end)) - start_day
+  prove 0 <= month_number(date) - start <= 12
+  prove -31 <= elapsed <= 410
+  prove 80 <= length <= 380
+  prove -31.0 <= F64(elapsed) <= 410.0
+  prove 80.0 <= F64(length) <= 380.0
   F64(elapsed) / F64(length)
 }
 
@@ -62,6 +85,8 @@ fn days_in(month: Int) -> Int {
 }
 
 fn days_in_months(first: Int, end: Int) -> Int {
+  claim if first <= end { 28 * (end - first) <= result <= 31 * (end - first) }
+
   var days = 0
   for month in first..end { days += days_in(month) }
   days

@@ -14,6 +14,9 @@ internal fn DayCount.days(self, cycle: Cycle, from: Date, to: Date) -> Int {
 }
 
 internal fn DayCount.years(self, cycle: Cycle, from: Date, to: Date) -> F64 {
+  // This is loose, since it only has to show that a coupon can't overflow.
+  claim result.abs() <= 1e6
+
   match self {
     :thirty_360 | :actual_360 => F64(@days(cycle, from, to)) / 360.0
     :actual_365 => F64(@days(cycle, from, to)) / 365.0

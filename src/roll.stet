@@ -36,6 +36,8 @@ pub spec fn is_rolled(
   roll: Roll,
   is_business_day: readonly fn(Date) -> Bool,
 ) -> Bool {
+  opaque
+
   match roll {
     :following => is_next(paid, due, is_business_day)
     :preceding => is_previous(paid, due, is_business_day)

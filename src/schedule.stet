@@ -2,7 +2,7 @@
 
 import time { Date }
 import ./problem { Problem }
-import ./roll { rolled }
+import ./roll { is_rolled, rolled }
 import ./terms { Terms }
 
 // Interest accrues from `start` up to `end`, which is the next period's first day. Neither is
@@ -26,6 +26,38 @@ pub spec fn is_chain(periods: [Period]) -> Bool {
   }
 }
 
+pub spec fn has_valid_dates_and_rate(terms: Terms) -> Bool {
+  terms.has_valid_dates() and 0.0 <= terms.coupon_rate < F64.infinity()
+}
+
+// The periods end on the bond's coupon dates, and none of those is missing.
+pub spec fn ends_on_coupon_dates(periods: [Period], terms: Terms) -> Bool {
+  every date: Date {
+    terms.is_coupon_date(date) == any period in periods { period.end == date }
+  }
+}
+
+// Whether `problem` is a true reason for these terms to have no schedule.
+pub spec fn prevents_schedule(
+  problem: Problem,
+  terms: Terms,
+  is_business_day: readonly fn(Date) -> Bool,
+) -> Bool {
+  match problem {
+    :invalid_coupon_rate => terms.coupon_rate < 0.0 or not terms.coupon_rate.is_finite()
+    :no_business_day(due) =>
+      terms.is_coupon_date(due) and is_rolled(none, due, terms.roll, is_business_day)
+    :payments_collide(first, second) => first < second
+      and terms.is_coupon_date(first)
+      and terms.is_coupon_date(second)
+      and rolled(first, terms.roll, is_business_day) is some(first_paid)
+      and rolled(second, terms.roll, is_business_day) is some(second_paid)
+      and second_paid <= first_paid
+    :overflow => terms.coupon_rate > 1e50
+    else => terms.has_date_fault(problem)
+  }
+}
+
 pub fn periods_of(terms: Terms, is_business_day: readonly fn(Date) -> Bool) -> List<Period> {
   claim if succeeds { is_schedule(result, terms) }
   claim if succeeds {
@@ -33,6 +65,10 @@ pub fn periods_of(terms: Terms, is_business_day: readonly fn(Date) -> Bool) -> L
       rolled(period.end, terms.roll, is_business_day) == period.payment_date
     }
   }
+
+  claim if succeeds { has_valid_dates_and_rate(terms) }
+  claim if succeeds { ends_on_coupon_dates(result, terms) }
+  claim if fails problem { prevents_schedule(problem, terms, is_business_day) }
 
   if not (0.0 <= terms.coupon_rate < F64.infinity()) { fail Problem.invalid_coupon_rate }
 
@@ -44,12 +80,20 @@ pub fn periods_of(terms: Terms, is_business_day: readonly fn(Date) -> Bool) -> L
       periods[0].start == terms.issue and periods[i - 1].end == start
     }
 
+    invariant every j in 0..i { periods[j].end == ends[j] }
     invariant start == if i > 0 { ends[i - 1] } else { terms.issue }
+    invariant every period in periods {
+      rolled(period.end, terms.roll, is_business_day) == period.payment_date
+    }
 
+    prove terms.is_coupon_date(end)
     payment_date = rolled(end, terms.roll, is_business_day) else fail Problem.no_business_day(end)
 
     // Otherwise the rolled schedule wouldn't be strictly increasing.
     if periods.last() is some(previous) and payment_date <= previous.payment_date {
+      prove previous.end == ends[i - 1] and previous.end < end
+      prove terms.is_coupon_date(previous.end)
+      prove rolled(previous.end, terms.roll, is_business_day) == previous.payment_date
       fail Problem.payments_collide(previous.end, end)
     }
 
@@ -57,6 +101,10 @@ pub fn periods_of(terms: Terms, is_business_day: readonly fn(Date) -> Bool) -> L
     if not coupon.is_finite() { fail Problem.overflow }
     periods.push(Period { start, end, payment_date, coupon })
     start = end
+  }
+
+  prove every date in ends {
+    any period in periods { period.end == date }
   }
 
   periods

@@ -49,14 +49,34 @@ internal spec fn Terms.could_pay_on(self, day: Int) -> Bool {
 }
 
 internal spec fn Terms.has_valid_dates(self) -> Bool {
+  opaque
+
   @issue < @maturity
     and (if @last_coupon is some(last) { @issue < last < @maturity })
     and (if @first_coupon is some(first) { @issue < first <= (@last_coupon else @maturity) })
     and any day in 1..=31 { @could_pay_on(day) }
 }
 
+// Whether `problem` is something that's really wrong with the dates.
+internal spec fn Terms.has_date_fault(self, problem: Problem) -> Bool {
+  opaque
+
+  last = @last_coupon else @maturity
+  not @has_valid_dates() and match problem {
+    :maturity_not_after_issue => @maturity <= @issue
+    :last_coupon_out_of_order =>
+      @last_coupon is some(date) and (date <= @issue or date >= @maturity)
+    :first_coupon_out_of_order => @first_coupon is some(date) and (date <= @issue or date > last)
+    :off_cycle(date) =>
+      (date == last or date == @first_coupon) and not @is_regular(date, @cycle().day)
+    else => false
+  }
+}
+
 // The claim on `cycle` says which day of the month that is.
 internal spec fn Terms.is_coupon_date(self, date: Date) -> Bool {
+  opaque
+
   date == @maturity
     or (@issue < date <= (@last_coupon else @maturity)
       and (if @first_coupon is some(first) { first <= date })
@@ -93,12 +113,15 @@ internal fn Terms.years(self, from: Date, to: Date) -> F64 { @day_count.years(@c
 
 // Returns the interest that 100 of face value earns between two dates.
 internal fn Terms.interest(self, from: Date, to: Date) -> F64 {
+  claim if 0.0 <= @coupon_rate <= 1e50 { result.is_finite() }
+
   100.0 * @coupon_rate * @years(from, to)
 }
 
 // Returns what's wrong with the dates, if they contradict each other.
 fn Terms.date_problem(self) -> Problem? {
   claim (result is none) == @has_valid_dates()
+  claim if result is some(problem) { @has_date_fault(problem) }
 
   if @maturity <= @issue { return :maturity_not_after_issue }
   if @last_coupon is some(date) and not (@issue < date < @maturity) {
@@ -118,6 +141,7 @@ fn Terms.date_problem(self) -> Problem? {
 // Returns the day that each coupon period ends, before any rolling.
 internal fn Terms.coupon_dates(self) -> List<Date> {
   claim fails == (@date_problem() is not none)
+  claim if fails problem { @has_date_fault(problem) }
   claim if succeeds {
     every date in result { @is_coupon_date(date) }
   }
