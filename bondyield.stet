@@ -18,7 +18,7 @@ import ./src/roll { is_rolled }
 import ./src/schedule {
   ends_on_coupon_dates, has_valid_dates_and_rate, is_schedule, periods_of, prevents_schedule,
 }
-import ./src/solver { solve_yield }
+import ./src/solver { is_nearest_yield, prevents_yield, solve_yield }
 import ./src/terms as bond_terms
 
 pub type Terms = bond_terms.Terms
@@ -57,6 +57,21 @@ pub fn analyze(
 
   claim if succeeds {
     identical(result.accrued, accrued(terms, settlement, is_business_day))
+  }
+
+  claim if succeeds {
+    settle(terms, settlement, is_business_day) returns holding
+      and is_nearest_yield(result.yield_to_maturity, holding, clean_price)
+      and identical(
+        (result.modified_duration, result.convexity),
+        holding.duration_and_convexity(result.yield_to_maturity),
+      )
+  }
+
+  claim if fails problem {
+    prevents_trade(problem, terms, settlement, is_business_day)
+      or (settle(terms, settlement, is_business_day) returns holding
+        and prevents_analysis(problem, holding, clean_price, tolerance))
   }
 
   holding = settle(terms, settlement, is_business_day)
@@ -115,6 +130,15 @@ pub fn price_at_yield(
   yield: F64,
   is_business_day: readonly fn(Date) -> Bool,
 ) -> F64 fails Problem {
+  claim if fails problem {
+    prevents_trade(problem, terms, settlement, is_business_day)
+      or (problem is :invalid_yield
+        and not (-F64(terms.frequency.per_year) < yield < F64.infinity()))
+      or (problem is :overflow
+        and settle(terms, settlement, is_business_day) returns holding
+        and not holding.clean_price(yield).is_finite())
+  }
+
   holding = settle(terms, settlement, is_business_day)
   if not holding.can_price(yield) { fail :invalid_yield }
 
@@ -125,8 +149,38 @@ pub fn price_at_yield(
 
 fn settle(terms: Terms, settlement: Date, is_business_day: readonly fn(Date) -> Bool) -> Holding
     fails Problem {
+  claim if succeeds {
+    0.0 < terms.redemption < F64.infinity() and terms.issue <= settlement < terms.maturity
+  }
+
+  claim if fails problem { prevents_trade(problem, terms, settlement, is_business_day) }
+
   if not (0.0 < terms.redemption < F64.infinity()) { fail :invalid_redemption }
 
   periods = coupon_schedule(terms, is_business_day)
   Holding(terms, periods, settlement, accrual_in(periods, terms, settlement))
+}
+
+// Whether `problem` is a true reason that the bond can't be valued on that day.
+spec fn prevents_trade(
+  problem: Problem,
+  terms: Terms,
+  settlement: Date,
+  is_business_day: readonly fn(Date) -> Bool,
+) -> Bool {
+  match problem {
+    :invalid_redemption => terms.redemption <= 0.0 or not terms.redemption.is_finite()
+    :not_outstanding(date) => date == settlement and (date < terms.issue or date >= terms.maturity)
+    else => prevents_schedule(problem, terms, is_business_day)
+  }
+}
+
+// Whether `problem` is a true reason to give no analysis of a bond that can be valued.
+spec fn prevents_analysis(problem: Problem, holding: Holding, price: F64, tolerance: F64) -> Bool {
+  if problem is not :overflow { return prevents_yield(problem, holding, price, tolerance) }
+
+  any yield: F64 {
+    (duration, convexity) = holding.duration_and_convexity(yield)
+    is_nearest_yield(yield, holding, price) and not (duration.is_finite() and convexity.is_finite())
+  }
 }

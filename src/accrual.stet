@@ -19,6 +19,7 @@ pub fn accrual_in(periods: [Period], terms: Terms, settlement: Date) -> Accrual 
   proved require is_schedule(periods, terms)
 
   claim succeeds == (terms.issue <= settlement < terms.maturity)
+  claim if fails problem { problem is :not_outstanding(date) and date == settlement }
   claim if succeeds { is_only_period(result.period, periods, settlement) }
   claim if succeeds { 0 <= result.days <= result.days_in_period }
 

@@ -15,6 +15,7 @@ pub type Holding {
   flows: List<CashFlow>,
   pub readonly periods_per_year: F64,
 }
+  claim @periods_per_year == 1.0 or @periods_per_year == 2.0 or @periods_per_year == 4.0
 
 pub fn Holding.new(terms: Terms, periods: [Period], settlement: Date, accrued: Accrual) -> Holding {
   // Time is added up period by period, since 30/360 counts don't add up across a month's end.

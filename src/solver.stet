@@ -7,14 +7,77 @@
 import ./pricing { Holding }
 import ./problem { Problem, Reach }
 
+spec fn lowest_yield(holding: Holding) -> F64 { (-holding.periods_per_year).nextafter(0.0) }
+
+spec fn are_neighbors(low: F64, high: F64) -> Bool {
+  low < high and every between: F64 { not (low < between < high) }
+}
+
+// Whether the bond's price passes `price` between these two yields, which have no float between
+// them. For a price that's above the whole range, they're the two lowest yields.
+spec fn is_crossing(holding: Holding, price: F64, low: F64, high: F64) -> Bool {
+  holding.can_price(low)
+    and holding.can_price(high)
+    and are_neighbors(low, high)
+    and (holding.clean_price(low) >= price or low == lowest_yield(holding))
+    and not (holding.clean_price(high) >= price)
+}
+
+// Whether `yield` is on one side of such a crossing, and its price is the nearer of the two.
+pub spec fn is_nearest_yield(yield: F64, holding: Holding, price: F64) -> Bool {
+  any low: F64 {
+    any high: F64 {
+      is_crossing(holding, price, low, high)
+        and identical(
+          yield,
+          if holding.clean_price(low) - price <= price - holding.clean_price(high) {
+            low
+          } else {
+            high
+          },
+        )
+    }
+  }
+}
+
+// Whether `problem` is a true reason to give no yield for this price.
+pub spec fn prevents_yield(problem: Problem, holding: Holding, price: F64, tolerance: F64) -> Bool {
+  lowest = holding.clean_price(F64.max_value())
+  highest = holding.clean_price(lowest_yield(holding))
+  match problem {
+    :invalid_price => not price.is_finite()
+    :invalid_tolerance => tolerance < 0.0 or not tolerance.is_finite()
+    :any_yield_fits => lowest == highest and (price - lowest).abs() <= tolerance
+    :no_yield(reach) => identical(reach.lowest, lowest)
+      and identical(reach.highest, highest)
+      and if price <= lowest {
+        identical(reach.nearest, lowest)
+      } else {
+        not (reach.nearest.is_finite() and (reach.nearest - price).abs() <= tolerance)
+          and any yield: F64 {
+            is_nearest_yield(yield, holding, price)
+              and identical(reach.nearest, holding.clean_price(yield))
+          }
+      }
+    else => false
+  }
+}
+
 pub fn solve_yield(holding: Holding, price: F64, tolerance: F64) -> F64 {
   claim if succeeds { reprices(holding, result, price, tolerance) }
+  claim if succeeds { price.is_finite() and 0.0 <= tolerance < F64.infinity() }
+  claim if succeeds { is_nearest_yield(result, holding, price) }
+  claim if fails problem { prevents_yield(problem, holding, price, tolerance) }
   claim terminates
 
   if not price.is_finite() { fail Problem.invalid_price }
   if not (0.0 <= tolerance < F64.infinity()) { fail Problem.invalid_tolerance }
 
   var low = rank(-holding.periods_per_year) + 1, high = rank(F64.max_value())
+  spec first = low
+  spec last = high
+  prove identical(from_rank(low), lowest_yield(holding))
+  prove identical(from_rank(high), F64.max_value())
   highest = holding.clean_price(from_rank(low))
   lowest = holding.clean_price(from_rank(high))
   if lowest == highest and (price - lowest).abs() <= tolerance { fail Problem.any_yield_fits }
@@ -27,14 +90,21 @@ pub fn solve_yield(holding: Holding, price: F64, tolerance: F64) -> F64 {
 
   while low + 1 < high {
     decreases i128(high) - low
+    invariant first <= low < high <= last
+    invariant low == first or holding.clean_price(from_rank(low)) >= price
+    invariant not (holding.clean_price(from_rank(high)) >= price)
 
     middle = Int((i128(low) + high) / 2)
     if holding.clean_price(from_rank(middle)) >= price { low = middle } else { high = middle }
   }
 
+  proof ranks_are_neighbors(low)
+  prove holding.can_price(from_rank(low)) and holding.can_price(from_rank(high))
+  prove is_crossing(holding, price, from_rank(low), from_rank(high))
   above = holding.clean_price(from_rank(low))
   below = holding.clean_price(from_rank(high))
   (best, nearest) = if above - price <= price - below { (low, above) } else { (high, below) }
+  prove is_nearest_yield(from_rank(best), holding, price)
   if not reprices(holding, from_rank(best), price, tolerance) {
     fail Problem.no_yield(Reach { lowest, highest, nearest })
   }
@@ -56,4 +126,9 @@ fn rank(x: F64) -> Int {
 fn from_rank(position: Int) -> F64 {
   magnitude = F64.from_bits(u64(position.abs()))
   if position < 0 { -magnitude } else { magnitude }
+}
+
+proof fn ranks_are_neighbors(position: Int) {
+  require rank(-4.0) < position < rank(F64.max_value())
+  claim are_neighbors(from_rank(position), from_rank(position + 1))
 }
