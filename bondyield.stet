@@ -9,7 +9,7 @@
 pub module
 
 import time { Date }
-import ./src/accrual { accrual_in, is_only_period }
+import ./src/accrual { accrual_in, counts_days, is_only_period }
 import ./src/cycle
 import ./src/day_count
 import ./src/pricing { Holding }
@@ -119,6 +119,11 @@ pub fn accrued(
   }
 
   claim if succeeds { 0 <= result.days <= result.days_in_period }
+  claim if succeeds { counts_days(result, terms, settlement) }
+  claim if fails problem {
+    prevents_trade(problem, terms, settlement, is_business_day)
+      and problem is not :invalid_redemption
+  }
 
   accrual_in(coupon_schedule(terms, is_business_day), terms, settlement)
 }

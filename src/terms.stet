@@ -107,6 +107,12 @@ internal fn Terms.cycle(self) -> Cycle {
   }
 }
 
+internal proof fn regular_dates_are_on_cycle(terms: Terms, date: Date) {
+  claim terms.is_regular(date, terms.cycle().day) == terms.cycle().has(date) by {
+    cases terms.frequency
+  }
+}
+
 internal fn Terms.days(self, from: Date, to: Date) -> Int { @day_count.days(@cycle(), from, to) }
 
 internal fn Terms.years(self, from: Date, to: Date) -> F64 { @day_count.years(@cycle(), from, to) }
