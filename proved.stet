@@ -5,12 +5,26 @@ import time { Date }
 import ./bondyield { Accrual, Analysis, Period, Problem, Terms }
 
 pub fn schedule_on_any_calendar(terms: Terms, closed: Set<Date>) -> List<Period> fails Problem {
+  claim never panics
+  claim terminates
+
   bondyield.coupon_schedule(terms, date => not closed.has(date))
 }
 
 pub fn accrued_on_any_calendar(terms: Terms, settlement: Date, closed: Set<Date>) -> Accrual
     fails Problem {
+  claim never panics
+  claim terminates
+
   bondyield.accrued(terms, settlement, date => not closed.has(date))
+}
+
+pub fn price_on_any_calendar(terms: Terms, settlement: Date, yield: F64, closed: Set<Date>) -> F64
+    fails Problem {
+  claim never panics
+  claim terminates
+
+  bondyield.price_at_yield(terms, settlement, yield, date => not closed.has(date))
 }
 
 pub fn analysis_on_any_calendar(
@@ -20,5 +34,8 @@ pub fn analysis_on_any_calendar(
   tolerance: F64,
   closed: Set<Date>,
 ) -> Analysis fails Problem {
+  claim never panics
+  claim terminates
+
   bondyield.analyze(terms, settlement, price, date => not closed.has(date), tolerance)
 }
