@@ -49,9 +49,6 @@ pub fn Cycle.periods_between(self, from: Date, to: Date) -> F64 {
 
   whole_periods = (@latest_month(to) - @latest_month(from)) / @frequency.months
   prove -41_000 <= whole_periods <= 41_000
-  prove -41_000.0 <= F64(whole_periods) <= 41_000.0
-  prove -10.0 <= @share_elapsed(to) <= 10.0
-  prove -10.0 <= @share_elapsed(from) <= 10.0
   proof total_is_bounded(F64(whole_periods), @share_elapsed(to), @share_elapsed(from))
   F64(whole_periods) + (@share_elapsed(to) - @share_elapsed(from))
 }

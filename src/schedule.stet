@@ -86,14 +86,10 @@ pub fn periods_of(terms: Terms, is_business_day: readonly fn(Date) -> Bool) -> L
       rolled(period.end, terms.roll, is_business_day) == period.payment_date
     }
 
-    prove terms.is_coupon_date(end)
     payment_date = rolled(end, terms.roll, is_business_day) else fail Problem.no_business_day(end)
 
     // Otherwise the rolled schedule wouldn't be strictly increasing.
     if periods.last() is some(previous) and payment_date <= previous.payment_date {
-      prove previous.end == ends[i - 1] and previous.end < end
-      prove terms.is_coupon_date(previous.end)
-      prove rolled(previous.end, terms.roll, is_business_day) == previous.payment_date
       fail Problem.payments_collide(previous.end, end)
     }
 

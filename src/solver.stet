@@ -77,7 +77,6 @@ pub fn solve_yield(holding: Holding, price: F64, tolerance: F64) -> F64 {
   spec first = low
   spec last = high
   prove identical(from_rank(low), lowest_yield(holding))
-  prove identical(from_rank(high), F64.max_value())
   highest = holding.clean_price(from_rank(low))
   lowest = holding.clean_price(from_rank(high))
   if lowest == highest and (price - lowest).abs() <= tolerance { fail Problem.any_yield_fits }
@@ -91,6 +90,8 @@ pub fn solve_yield(holding: Holding, price: F64, tolerance: F64) -> F64 {
   while low + 1 < high {
     decreases i128(high) - low
     invariant first <= low < high <= last
+
+    // The price stays between those of the two ends, unless it's above the whole range.
     invariant low == first or holding.clean_price(from_rank(low)) >= price
     invariant not (holding.clean_price(from_rank(high)) >= price)
 

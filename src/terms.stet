@@ -108,9 +108,7 @@ internal fn Terms.cycle(self) -> Cycle {
 }
 
 internal proof fn regular_dates_are_on_cycle(terms: Terms, date: Date) {
-  claim terms.is_regular(date, terms.cycle().day) == terms.cycle().has(date) by {
-    cases terms.frequency
-  }
+  claim terms.is_regular(date, terms.cycle().day) == terms.cycle().has(date)
 }
 
 internal fn Terms.days(self, from: Date, to: Date) -> Int { @day_count.days(@cycle(), from, to) }
@@ -181,7 +179,6 @@ internal fn Terms.coupon_dates(self) -> List<Date> {
     invariant month >= 0 and (month - cycle.anchor_month).floor_mod(step) == 0
     invariant month <= cycle.anchor_month
     invariant @is_coupon_date(cycle.date_in(month))
-    invariant every date in dates { @is_coupon_date(date) }
     invariant every date: Date {
       if @is_coupon_date(date) and month_number(date) < month { dates.has(date) }
     }
