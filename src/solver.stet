@@ -42,11 +42,12 @@ pub spec fn is_nearest_yield(yield: F64, holding: Holding, price: F64) -> Bool {
 
 // Whether `problem` is a true reason to give no yield for this price.
 pub spec fn prevents_yield(problem: Problem, holding: Holding, price: F64, tolerance: F64) -> Bool {
+  if not price.is_finite() { return problem is :invalid_price }
+  if tolerance < 0.0 or not tolerance.is_finite() { return problem is :invalid_tolerance }
+
   lowest = holding.clean_price(F64.max_value())
   highest = holding.clean_price(lowest_yield(holding))
   match problem {
-    :invalid_price => not price.is_finite()
-    :invalid_tolerance => tolerance < 0.0 or not tolerance.is_finite()
     :any_yield_fits => lowest == highest and (price - lowest).abs() <= tolerance
     :no_yield(reach) => identical(reach.lowest, lowest)
       and identical(reach.highest, highest)
