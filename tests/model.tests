@@ -403,3 +403,35 @@ test "any terms at all get an answer or a refusal" (terms: Terms, settlement: Da
   expect analysis.yield_to_maturity.is_finite()
   expect analysis.modified_duration >= 0.0 and analysis.convexity >= 0.0
 }
+
+// Wholly random terms are mostly refused, and the model's bonds are short and recent. These are
+// always valid, and run for up to 180 years from any date.
+test "a bond of any era costs less at a higher yield, and its price gives its yield back" (
+  issue: Date,
+  extra_days: u16,
+  day_pick: u16,
+  frequency: Frequency,
+  day_count: DayCount,
+  coupon: BasisPoints,
+  yield_pick: BasisPoints,
+) {
+  settlement = issue.plus_days(Int(day_pick) % (Int(extra_days) + 1)) else return
+  maturity = issue.plus_days(Int(extra_days) + 30) else return
+  terms = Terms {
+    issue,
+    maturity,
+    coupon_rate: F64(coupon) / 10_000.0,
+    frequency,
+    day_count,
+    roll: :unadjusted,
+  }
+
+  yield = F64(yield_pick - 200) / 10_000.0
+  price = bondyield.price_at_yield(terms, settlement, yield, is_open)
+  expect bondyield.price_at_yield(terms, settlement, yield + 0.0001, is_open) < price
+
+  analysis = bondyield.analyze(terms, settlement, price, is_open)
+  expect agrees(analysis.yield_to_maturity, yield)
+  expect 0.0 <= analysis.accrued.interest <= analysis.accrued.period.coupon
+  expect analysis.modified_duration > 0.0 and analysis.convexity > 0.0
+}
