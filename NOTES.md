@@ -35,11 +35,14 @@
 - Under 30/360, regular coupon dates are whole 30-day months apart. Otherwise, a count that starts on
   February's last day starts from the 30th only if the bond pays on the 30th or at month ends.
 - Under actual/actual, an odd period is measured against the regular periods that it overlaps.
-- The coupon rate can't be negative, and the redemption has to be above zero.
+- The coupon rate can't be negative. The redemption has to be above zero for a price or a yield, but
+  `coupon_schedule` and `accrued` don't look at it.
+- A tolerance can't be negative. It may be zero, which asks for the exact price.
 - A yield may be any float above -100% for each coupon period. So the top of the reported range of
   prices is huge or infinite for most bonds, and its bottom is about minus the accrued interest. A
-  price at the very bottom is refused.
+  price at or below the very bottom is refused, even within the tolerance.
 - A price inside that range still has no yield if it falls between the prices of two neighboring
-  floats, and the tolerance covers neither.
+  floats, and the tolerance covers neither. If it covers both, the nearer in price is returned.
+- A price that has a yield still fails, with `:overflow`, if a derivative is too large for a float.
 - If the day count leaves no time before the last payment, every yield gives the same price. That
   price fails with `:any_yield_fits`, and others with `:no_yield`.

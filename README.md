@@ -72,20 +72,46 @@ NOTES.md has the finer conventions.
 
 ## What's proved
 These hold for any terms, and any calendar that gives the same answer each time that it's asked.
-- A schedule that's returned runs from the issue date to the maturity date with no gaps. Its period
-  dates and its payment dates are both strictly increasing.
-- Each payment date is a business day, unless the roll is `:unadjusted`.
+
+**The schedule**
+- It runs from the issue date to the maturity date with no gaps. Its period dates and its payment
+  dates are both strictly increasing.
+- Its periods end on the bond's coupon dates, and none is missing. That includes the first coupon and
+  the day of the month, where the terms leave them to be inferred.
+- Each payment is on the business day that the roll calls for, or on its due date if the roll is
+  `:unadjusted`.
+- Terms are refused if their dates contradict each other, the rate is negative or isn't finite, a
+  coupon has no business day to roll to, or two coupons wouldn't be paid in order. All others get a
+  schedule, as long as the rate is at most 1e50. A refusal names a fault that the terms really have.
+
+**Accrual**
 - If a bond has a schedule, each settlement date from issue to the day before maturity is in exactly
   one period, and that's the period that's reported. Any other date is refused.
 - Accrued days are never negative, and never more than the days in the period.
+- Under the three actual day counts, both of those are the calendar's days. Under 30/360, the count
+  starts at zero and a regular period has 30 days for each month. Its other counts are only tested.
+
+**The yield.** These proofs take the price formula as it's written, and don't show that it's right.
+- The solver ends on two neighboring floats whose prices are on either side of yours, or on the two
+  lowest yields if yours is above the whole range. It takes the one that's nearer in price. Duration
+  and convexity are worked out at that yield.
+- `:no_yield` means that this nearer yield misses your tolerance, or that your price is at or below
+  `reach.lowest`. The range that it reports is the prices at the highest and the lowest yield.
+- If a bond has a schedule, `analyze` fails in only these other cases: the settlement date, the
+  redemption, the price or the tolerance isn't valid; the range is a single price, which yours
+  matches; or the duration or the convexity doesn't come out finite.
+- It's only tested that the price falls as the yield rises. So the same goes for what follows from
+  that: that no other yield would fit a price that's refused inside or above the range.
+
+**Every call ends, and none panics,** as long as that's true of your calendar and memory holds out.
 
 **Checked on every call:** a yield is returned only if `price_at_yield` takes it back to within the
 tolerance of your price. It's proved that no answer skips this check.
 
 **Checked by the compiler:** the calendar is a `readonly` function, so a program whose lookups would
-change it doesn't build.
+change it doesn't build. test/readonly_calendar.sh tries such programs on each of the four calls.
 
-**Only tested:** that valid terms are accepted, which dates the coupons fall on and roll to, the day
-counts, the amounts, the price formula, duration and convexity, that a yield is found when there is
-one, and the range that's reported when there isn't. The tests use published examples, closed forms,
-a plain model on generated bonds, and a bond of 40,000 coupons.
+**Only tested:** lengths of time in years, the amounts of coupons and accrued interest, the price
+formula, that duration and convexity are its derivatives, the defaults, and `is_weekday`. The tests
+use published examples, closed forms, a plain model on generated bonds and extreme yields, and a bond
+of 40,000 coupons.
