@@ -76,8 +76,8 @@ These hold for any terms, and any calendar that gives the same answer each time 
 **The schedule**
 - It runs from the issue date to the maturity date with no gaps. Its period dates and its payment
   dates are both strictly increasing.
-- Its periods end on the bond's coupon dates, and none is missing. That includes the first coupon and
-  the day of the month, where the terms leave them to be inferred.
+- Its periods end on the bond's coupon dates, and none is missing. That includes the first coupon
+  and the day of the month, where the terms leave them to be inferred.
 - Each payment is on the business day that the roll calls for, or on its due date if the roll is
   `:unadjusted`.
 - Terms are refused if their dates contradict each other, the rate is negative or isn't finite, a
@@ -100,8 +100,8 @@ These hold for any terms, and any calendar that gives the same answer each time 
 - If a bond has a schedule, `analyze` fails in only these other cases: the settlement date, the
   redemption, the price or the tolerance isn't valid; the range is a single price, which yours
   matches; or the duration or the convexity doesn't come out finite.
-- It's only tested that the price falls as the yield rises. So the same goes for what follows from
-  that: that no other yield would fit a price that's refused inside or above the range.
+- It's only tested that the formula never gives NaN, and falls as the yield rises. So it's also only
+  tested that no other yield would fit a price that's refused inside or above the range.
 
 **Every call ends, and none panics,** as long as that's true of your calendar and memory holds out.
 
@@ -113,5 +113,5 @@ change it doesn't build. test/readonly_calendar.sh tries such programs on each o
 
 **Only tested:** lengths of time in years, the amounts of coupons and accrued interest, the price
 formula, that duration and convexity are its derivatives, the defaults, and `is_weekday`. The tests
-use published examples, closed forms, a plain model on generated bonds and extreme yields, and a bond
-of 40,000 coupons.
+use published examples, closed forms, a plain model on generated bonds and extreme yields, and a
+bond of 40,000 coupons.
