@@ -330,10 +330,11 @@ test "a zero-coupon bond's duration and convexity match their closed forms to 12
   expect is_near(analysis.convexity, 9.75 * 10.25 / (growth * growth))
 }
 
-test "derivatives that overflow are refused" {
+test "duration and convexity are right even if the price's derivatives wouldn't fit in a float" {
   terms = quoted_bond("2027-01-15", "2057-01-15", 0.0, :thirty_360)
-  expect analyze(terms, on("2027-01-15"), 1e305, is_weekday, tolerance: 1e300) fails :overflow
-
-  // Here the first derivative fits in a float, and only the second doesn't.
-  expect analyze(terms, on("2027-01-15"), 1e298, is_weekday, tolerance: 1e293) fails :overflow
+  price = each(1e-320, 1e-315, 1e298, 1e305)
+  analysis = analyze(terms, on("2027-01-15"), price, is_weekday, tolerance: price * 1e-5 + 1e-9)
+  growth = 1.0 + analysis.yield_to_maturity / 2.0
+  expect is_near(analysis.modified_duration * growth, 30.0)
+  expect is_near(analysis.convexity * growth * growth, 30.0 * 30.5, 1e-10)
 }
