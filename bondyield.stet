@@ -71,7 +71,7 @@ pub fn analyze(
   claim if fails problem {
     prevents_trade(problem, terms, settlement, is_business_day)
       or (settle(terms, settlement, is_business_day) returns holding
-        and prevents_analysis(problem, holding, clean_price, tolerance))
+        and prevents_yield(problem, holding, clean_price, tolerance))
   }
 
   holding = settle(terms, settlement, is_business_day)
@@ -177,15 +177,5 @@ spec fn prevents_trade(
     :invalid_redemption => terms.redemption <= 0.0 or not terms.redemption.is_finite()
     :not_outstanding(date) => date == settlement and (date < terms.issue or date >= terms.maturity)
     else => prevents_schedule(problem, terms, is_business_day)
-  }
-}
-
-// Whether `problem` is a true reason to give no analysis of a bond that can be valued.
-spec fn prevents_analysis(problem: Problem, holding: Holding, price: F64, tolerance: F64) -> Bool {
-  if problem is not :overflow { return prevents_yield(problem, holding, price, tolerance) }
-
-  any yield: F64 {
-    (duration, convexity) = holding.duration_and_convexity(yield)
-    is_nearest_yield(yield, holding, price) and not (duration.is_finite() and convexity.is_finite())
   }
 }

@@ -1,7 +1,7 @@
 // Compares the package with a slow, plain model, on generated bonds. The model calls none of the
 // package's code. It walks through dates a day at a time, and differentiates the price by hand.
 
-import bondyield { DayCount, Frequency, Reach, Roll, Terms }
+import bondyield { Analysis, DayCount, Frequency, Reach, Roll, Terms }
 import time { Date }
 
 // Late days of the month are where conventions differ, so most bonds get one.
@@ -152,15 +152,12 @@ fn Recipe.years(self, from: Date, to: Date) -> F64 {
 
 fn Recipe.interest(self, from: Date, to: Date) -> F64 { F64(@coupon) / 100.0 * @years(from, to) }
 
-data Value { price: F64, slope: F64, curvature: F64 }
+data Payment { amount: F64, years: F64 }
 
-// The price with accrued interest, and its derivatives, for a settlement in the period that ends on
-// date number `current`.
-fn Recipe.value(self, current: Int, settlement: Date, yield: F64) -> Value {
+// What a buyer is paid, for a settlement in the period that ends on date number `current`.
+fn Recipe.payments(self, current: Int, settlement: Date) -> List<Payment> {
   dates = @dates()
-  per_year = F64(@per_year())
-  growth = 1.0 + yield / per_year
-  var value = Value { price: 0.0, slope: 0.0, curvature: 0.0 }
+  var payments = List<Payment>()
   for i in current..dates.size {
     paid = @paid_on(dates[i])
     var years = @years(dates[i - 1], paid) - @years(dates[current - 1], settlement)
@@ -170,17 +167,49 @@ fn Recipe.value(self, current: Int, settlement: Date, yield: F64) -> Value {
     amount = @interest(dates[i - 1], dates[i]) + if i == dates.size - 1 { 100.0 } else { 0.0 }
     if amount == 0.0 { continue }  // An extreme yield would make this zero times infinity.
 
-    present = amount * growth.pow(-years * per_year)
-    value.price += present
-    value.slope -= present * years / growth
-    value.curvature += present * years * (years + 1.0 / per_year) / (growth * growth)
+    payments.push(Payment { amount, years })
   }
 
-  value
+  payments
+}
+
+// The price includes accrued interest.
+data Value { price: F64, duration: F64, convexity: F64 }
+
+// Duration and convexity are weighted averages over the payments. The weights are their values on
+// the day of the one that's discounted least, so they stay in range at any yield.
+fn Recipe.value(self, current: Int, settlement: Date, yield: F64) -> Value {
+  payments = @payments(current, settlement)
+  per_year = F64(@per_year())
+  growth = 1.0 + yield / per_year
+  least_discounted = payments[if yield >= 0.0 { 0 } else { payments.size - 1 }]
+  var price = 0.0, weights = 0.0, times = 0.0, squares = 0.0
+  for payment in payments {
+    Payment { amount, years } = payment
+    price += amount * growth.pow(-years * per_year)
+    weight = amount * growth.pow((least_discounted.years - years) * per_year)
+    weights += weight
+    times += weight * years
+    squares += weight * years * (years + 1.0 / per_year)
+  }
+
+  Value {
+    price,
+    duration: times / weights / growth,
+    convexity: squares / weights / growth / growth,
+  }
 }
 
 fn agrees(a: F64, b: F64) -> Bool {
   if b.is_finite() { (a - b).abs() <= 1e-10 * max(1.0, b.abs()) } else { a == b }
+}
+
+// This compares ten digits however small the numbers are, until floats begin to lose digits.
+fn has_same_digits(a: F64, b: F64) -> Bool { (a - b).abs() <= 1e-10 * b.abs() + 1e-310 }
+
+fn expect_same_risk(analysis: Analysis, value: Value) {
+  expect has_same_digits(analysis.modified_duration, value.duration)
+  expect has_same_digits(analysis.convexity, value.convexity)
 }
 
 test "the schedule agrees with the model" (recipe: Recipe) {
@@ -258,7 +287,7 @@ fn Trade.accrued_interest(self) -> F64 {
 
 fn Trade.clean_price(self, yield: F64) -> F64 { @value(yield).price - @accrued_interest() }
 
-fn Trade.has_time_left(self) -> Bool { @value(0.0).slope.abs() >= 1e-9 }
+fn Trade.has_time_left(self) -> Bool { @value(0.0).duration >= 1e-11 }
 
 fn expect_to_agree(trade: Trade, yield: F64) {
   Trade { recipe, current, settlement } = trade
@@ -270,14 +299,12 @@ fn expect_to_agree(trade: Trade, yield: F64) {
   }
 
   dates = recipe.dates()
-  value = trade.value(yield)
   analysis = bondyield.analyze(recipe.terms(), settlement, price, is_open)
   expect analysis.accrued.days == recipe.days(dates[current - 1], settlement)
   expect analysis.accrued.days_in_period == recipe.days(dates[current - 1], dates[current])
   expect agrees(analysis.accrued.interest, trade.accrued_interest())
   expect agrees(analysis.yield_to_maturity, yield)
-  expect agrees(analysis.modified_duration, -value.slope / value.price)
-  expect agrees(analysis.convexity, value.curvature / value.price)
+  expect_same_risk(analysis, trade.value(yield))
 }
 
 test "accrual, price, yield, duration and convexity agree with the model" (
@@ -367,11 +394,10 @@ test "the price of any yield, however extreme, is solved" (
   if not price.is_finite() { return }
 
   analysis = bondyield.analyze(terms, trade.settlement, price, is_open) catch problem {
-    // NOTES.md gives these three reasons to refuse a price that has a yield.
+    // NOTES.md gives these two reasons to refuse a price that has a yield.
     expect match problem {
       :any_yield_fits => not trade.has_time_left()
       :no_yield(reach) => price == reach.lowest and agrees(price, trade.lowest_price())
-      :overflow => trade.value(yield).curvature > 1e300
       else => false
     }
 
@@ -380,12 +406,24 @@ test "the price of any yield, however extreme, is solved" (
 
   value = trade.value(analysis.yield_to_maturity)
   expect agrees(value.price - trade.accrued_interest(), price)
+  expect_same_risk(analysis, value)
+}
 
-  // Where the last float above zero underflows, the model may round down and have only 0 / 0.
-  if value.price == 0.0 { return }
+type PowerOfTwo = Int where -1_000 <= it <= 1_016
 
-  expect agrees(analysis.modified_duration, -value.slope / value.price)
-  expect agrees(analysis.convexity, value.curvature / value.price)
+test "duration and convexity don't depend on how large the payments are" (
+  recipe: TradeRecipe,
+  doublings: PowerOfTwo,
+) {
+  trade = recipe.trade()
+  if not trade.has_time_left() { return }
+
+  scale = 2.0.powi(doublings)
+  usual = trade.recipe.terms()
+  terms = Terms { ..usual, coupon_rate: usual.coupon_rate * scale, redemption: 100.0 * scale }
+  price = trade.clean_price(0.25) * scale
+  analysis = bondyield.analyze(terms, trade.settlement, price, is_open, tolerance: 1e-9 * scale)
+  expect_same_risk(analysis, trade.value(0.25))
 }
 
 test "a buyer never pays more accrued interest than the coupon that they'll get" (recipe: Recipe) {
