@@ -43,6 +43,5 @@
   price at or below the very bottom is refused, even within the tolerance.
 - A price inside that range still has no yield if it falls between the prices of two neighboring
   floats, and the tolerance covers neither. If it covers both, the nearer in price is returned.
-- A price that has a yield still fails, with `:overflow`, if a derivative is too large for a float.
 - If the day count leaves no time before the last payment, every yield gives the same price. That
   price fails with `:any_yield_fits`, and others with `:no_yield`.

@@ -98,8 +98,8 @@ These hold for any terms, and any calendar that gives the same answer each time 
 - `:no_yield` means that this nearer yield misses your tolerance, or that your price is at or below
   `reach.lowest`. The range that it reports is the prices at the highest and the lowest yield.
 - If a bond has a schedule, `analyze` fails in only these other cases: the settlement date, the
-  redemption, the price or the tolerance isn't valid; the range is a single price, which yours
-  matches; or the duration or the convexity doesn't come out finite.
+  redemption, the price or the tolerance isn't valid; or the range is a single price, which yours
+  matches.
 - It's only tested that the formula never gives NaN, and falls as the yield rises. So it's also only
   tested that no other yield would fit a price that's refused inside or above the range.
 
@@ -112,6 +112,6 @@ tolerance of your price. It's proved that no answer skips this check.
 change it doesn't build. test/readonly_calendar.sh tries such programs on each of the four calls.
 
 **Only tested:** lengths of time in years, the amounts of coupons and accrued interest, the price
-formula, that duration and convexity are its derivatives, the defaults, and `is_weekday`. The tests
-use published examples, closed forms, a plain model on generated bonds and extreme yields, and a
-bond of 40,000 coupons.
+formula, that duration and convexity are its derivatives and are finite, the defaults, and
+`is_weekday`. The tests use published examples, closed forms, a plain model on generated bonds and
+extreme yields, and a bond of 40,000 coupons.

@@ -77,7 +77,6 @@ pub fn analyze(
   holding = settle(terms, settlement, is_business_day)
   yield = solve_yield(holding, clean_price, tolerance)
   (modified_duration, convexity) = holding.duration_and_convexity(yield)
-  if not (modified_duration.is_finite() and convexity.is_finite()) { fail :overflow }
   Analysis { yield_to_maturity: yield, accrued: holding.accrued, modified_duration, convexity }
 }
 

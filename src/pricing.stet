@@ -44,21 +44,32 @@ pub fn Holding.new(terms: Terms, periods: [Period], settlement: Date, accrued: A
 // The formula needs 1 + yield / periods_per_year to be positive.
 pub fn Holding.can_price(self, yield: F64) -> Bool { -@periods_per_year < yield < F64.infinity() }
 
-// The sum of amount / (1 + yield / periods_per_year) ^ (periods_per_year * years).
-fn Holding.dirty_price<T: Elementary>(self, yield: T) -> T {
-  continuous_rate = (yield / @periods_per_year).log1p() * @periods_per_year
-  var price: T = 0.0
-  for flow in @flows { price += (continuous_rate * -flow.years).exp() * flow.amount }
-  price
+// A payment's discount factor, 1 / (1 + yield / periods_per_year) ^ (periods_per_year * years), is
+// e to the power of this rate times -years.
+fn Holding.continuous_rate<T: Elementary>(self, yield: T) -> T {
+  (yield / @periods_per_year).log1p() * @periods_per_year
 }
 
-pub fn Holding.clean_price(self, yield: F64) -> F64 { @dirty_price(yield) - @accrued.interest }
+pub fn Holding.clean_price(self, yield: F64) -> F64 {
+  rate = @continuous_rate(yield)
+  var dirty_price = 0.0
+  for flow in @flows { dirty_price += (rate * -flow.years).exp() * flow.amount }
+  dirty_price - @accrued.interest
+}
 
 // Returns the modified duration and the convexity. Running the price formula on a dual of duals
 // gives its first and second derivatives, with rounding as the only error.
 pub fn Holding.duration_and_convexity(self, yield: F64) -> (F64, F64) {
   [variable] = Dual.variables(Dual.variables([yield]))
-  price = @dirty_price(variable)
+  rate = @continuous_rate(variable)
+
+  // The price's unit cancels out, so it's measured in units of its largest term. Otherwise the
+  // derivatives could overflow or underflow, though their ratios to the price don't.
+  log_terms = @flows.map(flow => rate * -flow.years + flow.amount.ln())
+  var log_unit = -F64.infinity()
+  for log_term in log_terms { log_unit = max(log_unit, log_term.real()) }
+  price = log_terms.sum(log_term => (log_term - log_unit).exp())
+
   slope = price.d[0].v
   curvature = price.d[0].d[0]
   (-slope / price.real(), curvature / price.real())
