@@ -229,6 +229,15 @@ test "a price that's too high or too low is refused, with the range that could b
   expect yield_of(terms, "2028-01-14", each(reach.lowest + 1e-6, reach.highest)) succeeds
 }
 
+test "the tolerance counts at the bottom of the range, as it does at the top" {
+  terms = quoted_bond("2027-01-15", "2028-01-15", 0.0, :actual_actual)
+  day = on("2028-01-14")
+  lowest = price_at_yield(terms, day, F64.max_value(), is_weekday)
+  found = yield_of(terms, "2028-01-14", each(lowest, lowest - 0.999e-9))
+  expect price_at_yield(terms, day, found, is_weekday) == lowest
+  expect yield_of(terms, "2028-01-14", lowest - 1.001e-9) fails :no_yield(_)
+}
+
 test "a bond that costs nothing in all has no yield" {
   terms = quoted_bond("2027-01-15", "2057-01-15", 0.0, :thirty_360)
   expect reach_of(terms, "2027-04-15", 0.0)
