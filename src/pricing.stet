@@ -57,6 +57,12 @@ pub fn Holding.clean_price(self, yield: F64) -> F64 {
   dirty_price - @accrued.interest
 }
 
+// The clean price falls toward this as the yield grows without end, and only rounding reaches it.
+// It's what is paid at once, less the accrued interest.
+pub fn Holding.limit_price(self) -> F64 {
+  @flows.sum(flow => if flow.years == 0.0 { flow.amount } else { 0.0 }) - @accrued.interest
+}
+
 // Returns the modified duration and the convexity. Running the price formula on a dual of duals
 // gives its first and second derivatives, with rounding as the only error.
 pub fn Holding.duration_and_convexity(self, yield: F64) -> (F64, F64) {

@@ -14,13 +14,13 @@ spec fn are_neighbors(low: F64, high: F64) -> Bool {
 }
 
 // Whether the bond's price passes `price` between these two yields, which have no float between
-// them. For a price that's above the whole range, they're the two lowest yields.
+// them. For a price that's outside the whole range, they're the two yields at its nearer end.
 spec fn is_crossing(holding: Holding, price: F64, low: F64, high: F64) -> Bool {
   holding.can_price(low)
     and holding.can_price(high)
     and are_neighbors(low, high)
     and (holding.clean_price(low) >= price or low == lowest_yield(holding))
-    and not (holding.clean_price(high) >= price)
+    and (not (holding.clean_price(high) >= price) or high == F64.max_value())
 }
 
 // Whether `yield` is on one side of such a crossing, and its price is the nearer of the two.
@@ -51,7 +51,7 @@ pub spec fn prevents_yield(problem: Problem, holding: Holding, price: F64, toler
     :any_yield_fits => lowest == highest and (price - lowest).abs() <= tolerance
     :no_yield(reach) => identical(reach.lowest, lowest)
       and identical(reach.highest, highest)
-      and if price <= lowest {
+      and if price <= holding.limit_price() {
         identical(reach.nearest, lowest)
       } else {
         not (reach.nearest.is_finite() and (reach.nearest - price).abs() <= tolerance)

@@ -345,6 +345,9 @@ fn Trade.lowest_price(self) -> F64 { @clean_price(F64.max_value()) }
 
 fn Trade.highest_price(self) -> F64 { @clean_price(F64(-@recipe.per_year()).nextafter(0.0)) }
 
+// What the price tends to as the yield grows without end.
+fn Trade.limit_price(self) -> F64 { @clean_price(F64.infinity()) }
+
 // Returns the range that's reported for a price that has no yield, and compares it with the
 // model's.
 fn Trade.checked_reach(self, price: F64) -> Reach {
@@ -374,6 +377,24 @@ test "a price outside the model's range is refused, with that range and its near
   }
 }
 
+test "a price that's within the tolerance of the range is solved, if it's above the limit" (
+  recipe: TradeRecipe,
+  width: PowerOfTen,
+) {
+  trade = recipe.trade()
+  if not trade.has_time_left() { return }
+
+  terms = trade.recipe.terms()
+  tolerance = 10.0.powi(width)
+  price = trade.lowest_price() - tolerance / 2.0
+  if price > trade.limit_price() {
+    analysis = bondyield.analyze(terms, trade.settlement, price, is_open, tolerance)
+    expect agrees(trade.clean_price(analysis.yield_to_maturity), trade.lowest_price())
+  } else {
+    expect bondyield.analyze(terms, trade.settlement, price, is_open, tolerance) fails :no_yield(_)
+  }
+}
+
 // 1 + yield / per_year is 2 to this power, and up to twice that.
 type Doublings = Int where -53 <= it <= 1_020
 
@@ -397,7 +418,7 @@ test "the price of any yield, however extreme, is solved" (
     // NOTES.md gives these two reasons to refuse a price that has a yield.
     expect match problem {
       :any_yield_fits => not trade.has_time_left()
-      :no_yield(reach) => price == reach.lowest and agrees(price, trade.lowest_price())
+      :no_yield(reach) => price == reach.lowest and agrees(price, trade.limit_price())
       else => false
     }
 
