@@ -39,8 +39,9 @@
   `coupon_schedule` and `accrued` don't look at it.
 - A tolerance can't be negative. It may be zero, which asks for the exact price.
 - A yield may be any float above -100% for each coupon period. So the top of the reported range of
-  prices is huge or infinite for most bonds, and its bottom is about minus the accrued interest. A
-  price at or below the very bottom is refused, even within the tolerance.
+  prices is huge or infinite for most bonds, and its bottom is about minus the accrued interest.
+- As the yield grows without end, the clean price falls toward a limit, which is any payment that
+  isn't discounted, less the accrued interest. A price at or below it is refused at any tolerance.
 - A price inside that range still has no yield if it falls between the prices of two neighboring
   floats, and the tolerance covers neither. If it covers both, the nearer in price is returned.
 - If the day count leaves no time before the last payment, every yield gives the same price. That

@@ -93,15 +93,16 @@ These hold for any terms, and any calendar that gives the same answer each time 
 
 **The yield.** These proofs take the price formula as it's written, and don't show that it's right.
 - The solver ends on two neighboring floats whose prices are on either side of yours, or on the two
-  lowest yields if yours is above the whole range. It takes the one that's nearer in price. Duration
-  and convexity are worked out at that yield.
+  at the nearer end of the range if yours is outside it. It takes the one that's nearer in price.
+  Duration and convexity are worked out at that yield.
 - `:no_yield` means that this nearer yield misses your tolerance, or that your price is at or below
-  `reach.lowest`. The range that it reports is the prices at the highest and the lowest yield.
+  the limit that prices fall toward as the yield grows. Working out that limit is only tested. The
+  range that it reports is the prices at the highest and the lowest yield.
 - If a bond has a schedule, `analyze` fails in only these other cases: the settlement date, the
   redemption, the price or the tolerance isn't valid; or the range is a single price, which yours
   matches.
 - It's only tested that the formula never gives NaN, and falls as the yield rises. So it's also only
-  tested that no other yield would fit a price that's refused inside or above the range.
+  tested that no other yield would fit a refused price that's above that limit.
 
 **Every call ends, and none panics,** as long as that's true of your calendar and memory holds out.
 

@@ -245,6 +245,14 @@ test "a bond that costs nothing in all has no yield" {
   expect reach_of(Terms { ..terms, coupon_rate: 0.04 }, "2027-04-15", -5.0).lowest == -1.0
 }
 
+test "nor has one that costs no more than the coupon that it pays at once" {
+  terms = Terms { ..bond("2026-11-16", "2037-11-16"), roll: :preceding }
+  limit = 2.5 - 2.5 * 180.0 / 181.0
+  day = on("2027-05-15")
+  expect analyze(terms, day, limit - 1e-6, is_weekday, tolerance: 1.0) fails :no_yield(_)
+  expect analyze(terms, day, limit + 1e-6, is_weekday) succeeds
+}
+
 test "a price that's only just above the bottom of the range has a yield" {
   terms = quoted_bond("2027-01-15", "2028-01-15", 0.0, :thirty_360)
   expect is_near(yield_of(terms, "2027-01-15", 1e-38) / 2e20, 1.0)

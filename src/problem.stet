@@ -2,7 +2,7 @@
 
 import time { Date }
 
-// The clean prices that yields can give a bond are above `lowest`, and up to `highest`. That's
+// The clean prices that yields can give a bond run from `lowest` to `highest`. That's
 // infinite if no float is too high. `nearest` is the closest of them to the price that was given.
 pub data Reach { lowest: F64, highest: F64, nearest: F64 }
 

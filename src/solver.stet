@@ -82,9 +82,9 @@ pub fn solve_yield(holding: Holding, price: F64, tolerance: F64) -> F64 {
   lowest = holding.clean_price(from_rank(high))
   if lowest == highest and (price - lowest).abs() <= tolerance { fail Problem.any_yield_fits }
 
-  // The lowest price is left out because it's usually a limit, which only underflow reaches. A
-  // zero-coupon bond that costs nothing has no yield.
-  if price <= lowest {
+  // No real yield gives such a price, however near a huge one comes. So a zero-coupon bond that
+  // costs nothing has no yield, whatever the tolerance.
+  if price <= holding.limit_price() {
     fail Problem.no_yield(Reach { lowest, highest, nearest: lowest })
   }
 
@@ -92,9 +92,9 @@ pub fn solve_yield(holding: Holding, price: F64, tolerance: F64) -> F64 {
     decreases i128(high) - low
     invariant first <= low < high <= last
 
-    // The price stays between those of the two ends, unless it's above the whole range.
+    // The price stays between those of the two ends, unless it's outside the whole range.
     invariant low == first or holding.clean_price(from_rank(low)) >= price
-    invariant not (holding.clean_price(from_rank(high)) >= price)
+    invariant high == last or not (holding.clean_price(from_rank(high)) >= price)
 
     middle = Int((i128(low) + high) / 2)
     if holding.clean_price(from_rank(middle)) >= price { low = middle } else { high = middle }
