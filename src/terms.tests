@@ -55,6 +55,13 @@ test "the date that's off the cycle is the one that's reported" {
   expect Terms { ..terms, coupon_day: 20 }.date_problem() == :off_cycle(on("2029-03-15"))
 }
 
+test "a first coupon that's off the cycle is reported, whether its day is early or late" {
+  first = on(each("2027-09-14", "2027-09-20", "2027-10-20"))
+  terms = Terms { ..bond("2027-03-15", "2029-03-15"), first_coupon: first }
+  expect terms.date_problem() == :off_cycle(first)
+  expect Terms { ..terms, last_coupon: on("2028-09-15") }.date_problem() == :off_cycle(first)
+}
+
 test "dates that contradict each other are refused" {
   terms = bond("2027-03-15", "2029-03-15")
   expect bond("2027-03-15", each("2027-03-15", "2026-03-15"))
