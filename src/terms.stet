@@ -67,8 +67,13 @@ internal spec fn Terms.has_date_fault(self, problem: Problem) -> Bool {
     :last_coupon_out_of_order =>
       @last_coupon is some(date) and (date <= @issue or date >= @maturity)
     :first_coupon_out_of_order => @first_coupon is some(date) and (date <= @issue or date > last)
-    :off_cycle(date) =>
-      (date == last or date == @first_coupon) and not @is_regular(date, @cycle().day)
+    // The cycle is counted back from the last regular date, so only `coupon_day` can put that off.
+    :off_cycle(date) => (every day in 1..=31 { not @could_pay_on(day) })
+      and if @coupon_day is some(given) and not @is_regular(last, given) {
+        date == last
+      } else {
+        date == @first_coupon
+      }
     else => false
   }
 }
