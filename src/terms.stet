@@ -142,9 +142,11 @@ fn Terms.date_problem(self) -> Problem? {
   if not (@issue < first <= last) { return :first_coupon_out_of_order }
 
   // A date that's off the cycle is likely a typing mistake, and would move every coupon.
-  if not @cycle().has(last) { return :off_cycle(last) }
-  if not @cycle().has(first) { return :off_cycle(first) }
-  none
+  cycle = @cycle()
+  if cycle.has(first) and cycle.has(last) { return none }
+
+  // A day that was inferred only misses `last` if it came from `first`, so that's the one at fault.
+  :off_cycle(if @coupon_day is none or cycle.has(last) { first } else { last })
 }
 
 // Returns the day that each coupon period ends, before any rolling.
