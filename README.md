@@ -92,6 +92,7 @@ These hold for any terms, and any calendar that gives the same answer each time 
   starts at zero and a regular period has 30 days for each month. Its other counts are only tested.
 
 **The yield.** These proofs take the price formula as it's written, and don't show that it's right.
+- `price_at_yield` only returns the formula's price, if that's finite and the yield is valid.
 - The solver ends on two neighboring floats whose prices are on either side of yours, or on the two
   at the nearer end of the range if yours is outside it. It takes the one that's nearer in price.
   Duration and convexity are worked out at that yield.

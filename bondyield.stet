@@ -134,6 +134,13 @@ pub fn price_at_yield(
   yield: F64,
   is_business_day: readonly fn(Date) -> Bool,
 ) -> F64 fails Problem {
+  claim if succeeds {
+    -F64(terms.frequency.per_year) < yield < F64.infinity()
+      and settle(terms, settlement, is_business_day) returns holding
+      and result.is_finite()
+      and identical(result, holding.clean_price(yield))
+  }
+
   claim if fails problem {
     prevents_trade(problem, terms, settlement, is_business_day)
       or (problem is :invalid_yield
