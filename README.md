@@ -99,9 +99,9 @@ These hold for any terms, and any calendar that gives the same answer each time 
 - `:no_yield` means that this nearer yield misses your tolerance, or that your price is at or below
   the limit that prices fall toward as the yield grows. Working out that limit is only tested. The
   range that it reports is the prices at the highest and the lowest yield.
-- If a bond has a schedule, `analyze` fails in only these other cases: the settlement date, the
-  redemption, the price or the tolerance isn't valid; or the range is a single price, which yours
-  matches.
+- If a bond has a schedule and its rate is at most 1e50, `analyze` fails in only these other cases:
+  the settlement date, the redemption, the price or the tolerance isn't valid; or the range is a
+  single price, which yours matches.
 - It's only tested that the formula never gives NaN, and falls as the yield rises. So it's also only
   tested that no other yield would fit a refused price that's above that limit.
 
