@@ -11,6 +11,22 @@
   switch to simple interest there, so their yields differ for a bond with one payment left.
 - **What is "the stated tolerance"?** The spec gives no number. Here the caller states it, in price
   per 100 of face value, and it is 1e-9 if they don't.
+- **May two coupons be paid on the same day?** A last period from a Saturday to the Monday rolls both
+  to the Monday. Here every call refuses that bond, so that payment dates are strictly increasing
+  too. The alternative is to ask that only of the period dates, and price the bond.
+- **Whose is a coupon that's rolled back to settlement, or before it?** Here it's the buyer's, who
+  pays accrued interest for it, and it isn't discounted. The alternative is that the seller keeps it,
+  which would leave the buyer a lower price with accrued interest, and a longer duration.
+- **Should a price that no real yield gives be solved, if a huge one is within the tolerance?** As the
+  yield grows, the clean price falls toward a limit: any payment that isn't discounted, less the
+  accrued interest. Here a price at or below it, such as 0 for a zero-coupon bond, fails with
+  `:no_yield` at any tolerance. Read to the letter, the spec would return a meaningless yield.
+- **What is the yield if the day count leaves no time before the last payment?** That happens on July
+  30 to a 30/360 bond that's due on July 31. Every yield then gives the same price. Here that price
+  fails with `:any_yield_fits`, and others with `:no_yield`. The alternative is to return some yield.
+- **Should the issue date help to show the coupon day?** Here it doesn't. Without `coupon_day`, a
+  semiannual bond from December 30 to June 30 pays at month ends, so its first period is one day. The
+  alternative is to pay on the 30th, or to refuse such terms until `coupon_day` is given.
 
 ## Rules that must always hold
 1. My bond's schedule only moves forward, has no gaps, and ends on its maturity date.
@@ -25,9 +41,6 @@
 ## Other rules
 - On a coupon date nothing has accrued, and that coupon is the seller's, even if it's paid later.
   There is no ex-dividend period. Settlement needn't be on a business day.
-- A coupon that's rolled back to settlement, or before it, is the buyer's, and isn't discounted.
-- A schedule is refused if two coupons would be paid on the same day, as when a last period of a day
-  or two spans a weekend.
 - `first_coupon` has to be on the cycle that's counted back from `last_coupon`, or from maturity if
   there's none. A date that's off the cycle is refused, and isn't taken to mean an odd last period.
 - A coupon is the rate times its period's length in years. So under actual/360 and actual/365,
@@ -40,9 +53,5 @@
 - A tolerance can't be negative. It may be zero, which asks for the exact price.
 - A yield may be any float above -100% for each coupon period. So the top of the reported range of
   prices is huge or infinite for most bonds, and its bottom is about minus the accrued interest.
-- As the yield grows without end, the clean price falls toward a limit, which is any payment that
-  isn't discounted, less the accrued interest. A price at or below it is refused at any tolerance.
 - A price inside that range still has no yield if it falls between the prices of two neighboring
   floats, and the tolerance covers neither. If it covers both, the nearer in price is returned.
-- If the day count leaves no time before the last payment, every yield gives the same price. That
-  price fails with `:any_yield_fits`, and others with `:no_yield`.
