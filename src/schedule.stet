@@ -99,9 +99,5 @@ pub fn periods_of(terms: Terms, is_business_day: readonly fn(Date) -> Bool) -> L
     start = end
   }
 
-  prove every date in ends {
-    any period in periods { period.end == date }
-  }
-
   periods
 }

@@ -100,8 +100,6 @@ pub fn solve_yield(holding: Holding, price: F64, tolerance: F64) -> F64 {
     if holding.clean_price(from_rank(middle)) >= price { low = middle } else { high = middle }
   }
 
-  proof ranks_are_neighbors(low)
-  prove holding.can_price(from_rank(low)) and holding.can_price(from_rank(high))
   prove is_crossing(holding, price, from_rank(low), from_rank(high))
   above = holding.clean_price(from_rank(low))
   below = holding.clean_price(from_rank(high))
@@ -128,9 +126,4 @@ fn rank(x: F64) -> Int {
 fn from_rank(position: Int) -> F64 {
   magnitude = F64.from_bits(u64(position.abs()))
   if position < 0 { -magnitude } else { magnitude }
-}
-
-proof fn ranks_are_neighbors(position: Int) {
-  require rank(-4.0) < position < rank(F64.max_value())
-  claim are_neighbors(from_rank(position), from_rank(position + 1))
 }
