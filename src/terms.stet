@@ -41,11 +41,30 @@ internal spec fn Terms.is_regular(self, date: Date, day: Int) -> Bool {
   }
 }
 
-// Whether paying on this day of the month agrees with all that the terms give.
+// Whether paying on this day of the month agrees with the coupon dates and the day that are given.
 internal spec fn Terms.could_pay_on(self, day: Int) -> Bool {
   @is_regular(@last_coupon else @maturity, day)
     and (if @first_coupon is some(first) { @is_regular(first, day) })
     and (if @coupon_day is some(given) { day == given })
+}
+
+// Whether it also makes the issue date a regular coupon date.
+internal spec fn Terms.issue_fits(self, day: Int) -> Bool {
+  @could_pay_on(day) and @is_regular(@issue, day)
+}
+
+// Month ends can agree with several days. The bond pays on the latest that the issue date fits, or
+// on the latest of all if it fits none.
+internal spec fn Terms.pays_on(self, day: Int) -> Bool {
+  if any other in 1..=31 { @issue_fits(other) } {
+    @issue_fits(day) and every other in 1..=31 {
+      if @issue_fits(other) { other <= day }
+    }
+  } else {
+    @could_pay_on(day) and every other in 1..=31 {
+      if @could_pay_on(other) { other <= day }
+    }
+  }
 }
 
 internal spec fn Terms.has_valid_dates(self) -> Bool {
@@ -92,10 +111,7 @@ internal spec fn Terms.is_coupon_date(self, date: Date) -> Bool {
 fn Terms.last_regular_date(self) -> Date { @last_coupon else @maturity }
 
 internal fn Terms.cycle(self) -> Cycle {
-  // Month ends can agree with several days, and then the bond pays on the latest.
-  claim every day in 1..=31 {
-    if @could_pay_on(day) { @could_pay_on(result.day) and day <= result.day }
-  }
+  claim if any day in 1..=31 { @could_pay_on(day) } { @pays_on(result.day) }
 
   last = @last_regular_date()
   first = @first_coupon else last
@@ -114,6 +130,21 @@ internal fn Terms.cycle(self) -> Cycle {
 
 internal proof fn regular_dates_are_on_cycle(terms: Terms, date: Date) {
   claim terms.is_regular(date, terms.cycle().day) == terms.cycle().has(date)
+}
+
+// A bond that could have been issued on a regular coupon date never gets a short first period.
+internal proof fn no_needless_stub(terms: Terms, day: time.Day, date: Date) {
+  require terms.has_valid_dates(), terms.issue_fits(day), terms.is_coupon_date(date)
+
+  claim month_number(date) - month_number(terms.issue) >= terms.frequency.months
+}
+
+// The rest of the package only learns the coupon day from these two calls.
+internal proof fn inferred_day_is_as_if_given(terms: Terms, day: time.Day) {
+  require terms.pays_on(day)
+
+  spec given = Terms { ..terms, coupon_day: day }
+  claim terms.cycle() == given.cycle() and terms.date_problem() == given.date_problem()
 }
 
 internal fn Terms.days(self, from: Date, to: Date) -> Int { @day_count.days(@cycle(), from, to) }

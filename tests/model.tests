@@ -70,13 +70,24 @@ fn Recipe.dates(self) -> List<Date> {
 
 fn ends_month(date: Date) -> Bool { shifted(date, 1).day == 1 }
 
+// The two cases in which README.md says to give `coupon_day`.
+fn Recipe.needs_coupon_day(self, issue: Date, given_dates: [Date]) -> Bool {
+  regular = @regular_dates()
+  if @coupon_day is :month_end {
+    regular.has(issue.with_day(31))
+      and not ends_month(issue)
+      and given_dates.all(date => date.day <= issue.day)
+  } else {
+    given_dates.all(ends_month) and (ends_month(issue) or not regular.has(issue))
+  }
+}
+
 // The terms that a caller would write after reading README.md.
 fn Recipe.terms(self) -> Terms {
   dates = @dates()
   gives_first_coupon = @always_gives_first_coupon or dates[0] < @regular_date(-1)
-  shows_coupon_day = @coupon_day is :month_end
-    or not ends_month(@regular_date(@regular_periods))
-    or (gives_first_coupon and not ends_month(dates[1]))
+  var given_dates: List<Date> = [@regular_date(@regular_periods)]
+  if gives_first_coupon { given_dates.push(dates[1]) }
 
   Terms {
     issue: dates[0],
@@ -86,7 +97,7 @@ fn Recipe.terms(self) -> Terms {
     day_count: @day_count,
     first_coupon: if gives_first_coupon { dates[1] } else { none },
     last_coupon: if @odd_last_period is none { none } else { dates[dates.size - 2] },
-    coupon_day: if @always_gives_coupon_day or not shows_coupon_day {
+    coupon_day: if @always_gives_coupon_day or @needs_coupon_day(dates[0], given_dates) {
       @coupon_day.day
     } else {
       none
