@@ -24,9 +24,6 @@
 - **What is the yield if the day count leaves no time before the last payment?** That happens on July
   30 to a 30/360 bond that's due on July 31. Every yield then gives the same price. Here that price
   fails with `:any_yield_fits`, and others with `:no_yield`. The alternative is to return some yield.
-- **Should the issue date help to show the coupon day?** Here it doesn't. Without `coupon_day`, a
-  semiannual bond from December 30 to June 30 pays at month ends, so its first period is one day. The
-  alternative is to pay on the 30th, or to refuse such terms until `coupon_day` is given.
 
 ## Rules that must always hold
 1. My bond's schedule only moves forward, has no gaps, and ends on its maturity date.
@@ -37,6 +34,10 @@
 5. Duration and convexity are the exact derivatives of the formula that priced my bond.
 6. No payment is rolled to a day that my calendar says is closed.
 7. Looking up dates never changes my calendar.
+8. If I give no `coupon_day`, and some day of the month makes my issue date and my given coupon dates
+   all regular, my bond pays on the latest such day.
+9. Leaving out `coupon_day` gives exactly the answers that I'd get by giving the day that README.md's
+   rule picks.
 
 ## Other rules
 - On a coupon date nothing has accrued, and that coupon is the seller's, even if it's paid later.

@@ -56,9 +56,28 @@ prices that it could reach, and `reach.nearest` is the closest that it came.
 | `day_count` | `:thirty_360` (US), `:actual_360`, `:actual_365` or `:actual_actual` (ICMA) |
 | `first_coupon` | Give it for a long first period. Without it, the first period is regular or short |
 | `last_coupon` | The last coupon date before maturity. Give it for a short or a long last period |
-| `coupon_day` | The day of the month that coupons fall on, if the dates above don't show it. A bond whose coupon dates are all month ends is otherwise taken to pay at the end of each month |
+| `coupon_day` | The day of the month that coupons fall on, where 31 is the end of each month. If you give it, it decides. Otherwise it's inferred, as below |
 | `redemption` | What's repaid at maturity. The default is 100 |
 | `roll` | `:following` (the default), `:modified_following`, `:preceding`, `:modified_preceding` or `:unadjusted` |
+
+## The coupon day
+The given coupon dates are `first_coupon`, if there is one, and `last_coupon`, or maturity if there's
+none. When they're all month ends, they can fit more than one day of the month. Without `coupon_day`:
+
+- Of the days that fit those dates, the bond pays on the latest for which the issue date is a regular
+  coupon date too. So the issue date has to be in a month of the coupon cycle, and on that day, or at
+  the end of a month that's too short for it.
+- If there's no such day, the bond pays at month ends.
+
+So a semiannual bond from August 28 to February 28 of a common year pays on the 28th, and one from
+August 31 pays at month ends. Where the given dates fit only one day, that's the day, and the issue
+date never puts them off the cycle.
+
+This is a guess where the dates don't settle it, so **give `coupon_day`** for:
+- **A month-end bond that's issued just before a coupon date.** One from December 30 to June 30 that
+  pays on December 31 needs `coupon_day: 31`, or it's taken to pay on the 30th.
+- **A bond that pays on an earlier day which none of its dates shows.** One from October 15 to June
+  30 that pays on December 30 needs `coupon_day: 30`, or it's taken to pay at month ends.
 
 ## The price formula
 With f coupons a year, and each payment t years from settlement by the bond's day count:
@@ -77,7 +96,11 @@ These hold for any terms, and any calendar that gives the same answer each time 
 - It runs from the issue date to the maturity date with no gaps. Its period dates and its payment
   dates are both strictly increasing.
 - Its periods end on the bond's coupon dates, and none is missing. That includes the first coupon
-  and the day of the month, where the terms leave them to be inferred.
+  and the day of the month, by the rule above, where the terms leave them to be inferred.
+- If some day that the terms allow makes the issue date a regular coupon date, the first period is
+  never short.
+- Leaving out `coupon_day` gives the same regular dates as giving the day that the rule picks, and
+  the same fault if the dates have one. That all four calls then answer alike is only tested.
 - Each payment is on the business day that the roll calls for, or on its due date if the roll is
   `:unadjusted`.
 - Terms are refused if their dates contradict each other, the rate is negative or isn't finite, a

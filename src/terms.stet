@@ -18,8 +18,9 @@ pub data Terms {
   first_coupon: Date? = none,
   // The last coupon date before maturity. Give this for a short or a long last period.
   last_coupon: Date? = none,
-  // The day of the month that coupons fall on, where 31 is the end of every month. Give this if the
-  // other dates are all month ends but the bond's aren't, as with June 30 and December 30.
+  // The day of the month that coupons fall on, where 31 is the end of every month. Without it, the
+  // day is inferred from the dates. Give it for a month-end bond that's issued just before a coupon
+  // date, and for a bond that pays on an earlier day which none of its dates shows.
   coupon_day: time.Day? = none,
   // What's repaid at maturity, per 100 of face value.
   redemption: F64 = 100.0,
@@ -113,19 +114,25 @@ fn Terms.last_regular_date(self) -> Date { @last_coupon else @maturity }
 internal fn Terms.cycle(self) -> Cycle {
   claim if any day in 1..=31 { @could_pay_on(day) } { @pays_on(result.day) }
 
-  last = @last_regular_date()
-  first = @first_coupon else last
-  implied_day = if is_month_end(first) and is_month_end(last) {
-    31
-  } else {
-    max(first.day, last.day)
-  }
-
   Cycle {
     frequency: @frequency,
-    anchor_month: month_number(last),
-    day: @coupon_day else implied_day,
+    anchor_month: month_number(@last_regular_date()),
+    day: @coupon_day else @implied_day(),
   }
+}
+
+// The day of the month that the dates show.
+fn Terms.implied_day(self) -> time.Day {
+  last = @last_regular_date()
+  first = @first_coupon else last
+  earliest = max(first.day, last.day)
+  if not (is_month_end(first) and is_month_end(last)) { return earliest }
+
+  // Every day from `earliest` on fits those two. An issue date at a month's end fits the 31st too.
+  if @issue.day < earliest or is_month_end(@issue) { return 31 }
+
+  in_coupon_month = (month_number(last) - month_number(@issue)).floor_mod(@frequency.months) == 0
+  if in_coupon_month { @issue.day } else { 31 }
 }
 
 internal proof fn regular_dates_are_on_cycle(terms: Terms, date: Date) {
