@@ -1,29 +1,7 @@
 # Notes
 
 ## Open questions about the spec
-- **Does rolling move the accrual dates, or only the payment?** The spec rolls coupon dates, and also
-  ends the schedule on the maturity date, which may be a holiday. Here periods run between the
-  unrolled dates, as most bonds' do, and each has a rolled payment date, the last one included. The
-  yield discounts to the payment dates.
-- **Which 30/360, and which actual/actual?** Here they are the US rule and the ICMA rule, which are
-  the usual ones for bonds. There is no 30E/360 or actual/actual ISDA.
-- **Does the yield compound in the last period?** Here it does. Spreadsheets and US street quotes
-  switch to simple interest there, so their yields differ for a bond with one payment left.
-- **What is "the stated tolerance"?** The spec gives no number. Here the caller states it, in price
-  per 100 of face value, and it is 1e-9 if they don't.
-- **May two coupons be paid on the same day?** A last period from a Saturday to the Monday rolls both
-  to the Monday. Here every call refuses that bond, so that payment dates are strictly increasing
-  too. The alternative is to ask that only of the period dates, and price the bond.
-- **Whose is a coupon that's rolled back to settlement, or before it?** Here it's the buyer's, who
-  pays accrued interest for it, and it isn't discounted. The alternative is that the seller keeps it,
-  which would leave the buyer a lower price with accrued interest, and a longer duration.
-- **Should a price that no real yield gives be solved, if a huge one is within the tolerance?** As the
-  yield grows, the clean price falls toward a limit: any payment that isn't discounted, less the
-  accrued interest. Here a price at or below it, such as 0 for a zero-coupon bond, fails with
-  `:no_yield` at any tolerance. Read to the letter, the spec would return a meaningless yield.
-- **What is the yield if the day count leaves no time before the last payment?** That happens on July
-  30 to a 30/360 bond that's due on July 31. Every yield then gives the same price. Here that price
-  fails with `:any_yield_fits`, and others with `:no_yield`. The alternative is to return some yield.
+None.
 
 ## Rules that must always hold
 1. My bond's schedule only moves forward, has no gaps, and ends on its maturity date.
@@ -40,6 +18,21 @@
    rule picks.
 
 ## Other rules
+- Rolling moves only the payment, the last one included. Periods run between the unrolled dates, and
+  the yield discounts to the payment dates.
+- 30/360 is the US rule, and actual/actual is ICMA's.
+- The yield compounds in the last period too. Spreadsheets and US street quotes use simple interest
+  there, so their yields differ for a bond with one payment left.
+- The caller states the tolerance, in price per 100 of face value. It's 1e-9 by default.
+- Every call refuses a bond with two coupons that roll to the same day.
+- A coupon that's rolled back to settlement or before is the buyer's, who pays accrued interest for
+  it, and it isn't discounted.
+- A price that no real yield gives fails with `:no_yield` at any tolerance. That's one at or below
+  the limit that the clean price falls toward as the yield grows: any payment that isn't discounted,
+  less the accrued interest. For a zero-coupon bond, it's 0.
+- If the day count leaves no time before the last payment, as on July 30 for a 30/360 bond that's due
+  on July 31, every yield gives the same price. That price fails with `:any_yield_fits`, and others
+  with `:no_yield`.
 - On a coupon date nothing has accrued, and that coupon is the seller's, even if it's paid later.
   There is no ex-dividend period. Settlement needn't be on a business day.
 - `first_coupon` has to be on the cycle that's counted back from `last_coupon`, or from maturity if
