@@ -94,6 +94,8 @@ pub fn solve_yield(holding: Holding, price: F64, tolerance: F64) -> F64 {
 
     // The price stays between those of the two ends, unless it's outside the whole range.
     invariant low == first or holding.clean_price(from_rank(low)) >= price
+
+    // The prover can find this half by itself, but a reader needs both.
     invariant high == last or not (holding.clean_price(from_rank(high)) >= price)
 
     middle = Int((i128(low) + high) / 2)
