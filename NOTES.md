@@ -7,8 +7,8 @@ None.
 1. My bond's schedule only moves forward, has no gaps, and ends on its maturity date.
 2. My settlement date is in exactly one coupon period.
 3. I never accrue a negative number of days, or more days than the current period has.
-4. The yield that I'm given reprices my bond to within my tolerance. If no yield does, the call fails
-   and tells me which prices it could reach.
+4. The yield that I'm given reprices my bond to within my tolerance. If no yield does, the request
+   fails and tells me which prices it could reach. An ending that has no yield tells me the same.
 5. Duration and convexity are the exact derivatives of the formula that priced my bond.
 6. No payment is rolled to a day that my calendar says is closed.
 7. Looking up dates never changes my calendar.
@@ -16,6 +16,12 @@ None.
    all regular, my bond pays on the latest such day.
 9. Leaving out `coupon_day` gives exactly the answers that I'd get by giving the day that README.md's
    rule picks.
+10. Every ending that my bond's calls and notice period allow is listed once, and the yield to worst
+    is never above the yield to any of them.
+11. Each ending's yield reprices my bond to that ending, and the price to worst at my yield to worst
+    is my price, both within my tolerance.
+12. With no calls, the yield, price, duration and convexity to worst are exactly those to maturity.
+13. A call never changes the coupon dates, the day count, or the accrued interest that I pay.
 
 ## Other rules
 - Rolling moves only the payment, the last one included. Periods run between the unrolled dates, and
@@ -24,9 +30,10 @@ None.
 - The yield compounds in the last period too. Spreadsheets and US street quotes use simple interest
   there, so their yields differ for a bond with one payment left.
 - The caller states the tolerance, in price per 100 of face value. It's 1e-9 by default.
-- Every call refuses a bond with two coupons that roll to the same day.
+- Every request refuses a bond with two coupons that roll to the same day. A call's payment may land
+  on the same day as a coupon, and the two are then discounted for the same time.
 - A coupon that's rolled back to settlement or before is the buyer's, who pays accrued interest for
-  it, and it isn't discounted.
+  it, and it isn't discounted. Nor is a call's payment that's rolled back that far.
 - A price that no real yield gives fails with `:no_yield` at any tolerance. That's one at or below
   the limit that the clean price falls toward as the yield grows: any payment that isn't discounted,
   less the accrued interest. For a zero-coupon bond, it's 0.
@@ -49,3 +56,9 @@ None.
   prices is huge or infinite for most bonds, and its bottom is about minus the accrued interest.
 - A price inside that range still has no yield if it falls between the prices of two neighboring
   floats, and the tolerance covers neither. If it covers both, the nearer in price is returned.
+- The two requests to worst refuse a negative notice period even if there are no calls, and a faulty
+  call even if it's in the past. Of two calls that are out of order, the one listed later is at fault.
+- The price to worst lists a price that's too large for a float as infinite, and only fails with
+  `:overflow` if they all are. Otherwise rule 11 would break for a dear bond that can be called
+  within days, whose yield to worst is near -100% for each coupon period.
+- An ending that has no yield of its own can still be the worst, if the worst yield reprices it.
