@@ -22,6 +22,7 @@ import ./src/solver { is_nearest_yield, prevents_yield, solve_yield }
 import ./src/terms as bond_terms
 
 pub type Terms = bond_terms.Terms
+pub type Call = bond_terms.Call
 pub type Frequency = cycle.Frequency
 pub type DayCount = day_count.DayCount
 pub type Roll = roll.Roll

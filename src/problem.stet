@@ -1,4 +1,4 @@
-// Why a call was refused.
+// Why a request was refused.
 
 import time { Date }
 
@@ -22,6 +22,9 @@ pub type Problem =
   | no_yield(Reach)
   | any_yield_fits
   | overflow
+  | invalid_notice
+  | call_out_of_order(Date)
+  | invalid_call_price(Date)
 
 Problem is Shown {
   fn text(self) -> Text {
@@ -44,6 +47,10 @@ Problem is Shown {
       :no_yield(Reach { lowest, highest, nearest }) => "no yield gives that price: prices run from {lowest} to {highest}, and the nearest is {nearest}"
       :any_yield_fits => "no time is left before the last payment, so every yield gives that price"
       :overflow => "the answer is beyond what a 64-bit float can hold"
+      :invalid_notice => "notice_days can't be negative"
+      :call_out_of_order(date) => "the call on {date} has to be after the issue date and the call before it, and before maturity"
+      :invalid_call_price(date) =>
+        "the price of the call on {date} has to be a finite number above zero"
     }
   }
 }

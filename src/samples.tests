@@ -1,7 +1,7 @@
 // Helpers that the tests share.
 
 import time { Date }
-import ./terms { Terms }
+import ./terms { Call, Terms }
 
 pub fn on(text: Str) -> Date { Date.parse(text) else panic("{text} isn't a date") }
 
@@ -15,5 +15,36 @@ pub fn bond(issue: Str, maturity: Str) -> Terms {
     coupon_rate: 0.05,
     frequency: :semiannual,
     day_count: :actual_actual,
+  }
+}
+
+pub fn call_on(date: Str, price: F64) -> Call {
+  Call { date: on(date), price, is_continuous: false }
+}
+
+pub fn call_from(date: Str, price: F64) -> Call {
+  Call { date: on(date), price, is_continuous: true }
+}
+
+// A 5% bond that can be called at par in its last ten years.
+pub fn par_callable() -> Terms {
+  Terms {
+    ..bond("2024-06-01", "2044-06-01"),
+    day_count: :thirty_360,
+    calls: [call_from("2034-06-01", 100.0)],
+  }
+}
+
+// An 8% bond whose call price steps down each year.
+pub fn step_callable() -> Terms {
+  Terms {
+    ..bond("2024-03-15", "2031-03-15"),
+    coupon_rate: 0.08,
+    day_count: :thirty_360,
+    calls: [
+      call_from("2027-03-15", 104.0),
+      call_from("2028-03-15", 102.0),
+      call_from("2029-03-15", 100.0),
+    ],
   }
 }

@@ -6,6 +6,11 @@ import ./day_count { DayCount }
 import ./problem { Problem }
 import ./roll { Roll }
 
+// The issuer's right to repay the bond early, at `price` per 100 of face value. A continuous call
+// is open from `date` until the day before the next call's date, or before maturity if it's the
+// last. Any other is for that date only.
+pub data Call { date: Date, price: F64, is_continuous: Bool }
+
 pub data Terms {
   // The day that interest starts to accrue, also called the dated date.
   issue: Date,
@@ -26,6 +31,10 @@ pub data Terms {
   redemption: F64 = 100.0,
   // How a payment moves if it's due on a day that isn't a business day.
   roll: Roll = :following,
+  // In date order. Only the yield and the price to worst look at these, or at the notice period.
+  calls: List<Call> = [],
+  // A call can't take effect until this many calendar days after settlement.
+  notice_days: Int = 30,
 }
 
 // The next few functions are the rules for a bond's dates, as claims state them. They share nothing
