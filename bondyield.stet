@@ -3,7 +3,7 @@
 //
 // Prices and other amounts are per 100 of face value. Rates are fractions, so 5% is 0.05.
 //
-// Each call takes the caller's calendar as `is_business_day`, which decides weekends as well as
+// Each request takes the caller's calendar as `is_business_day`, which decides weekends as well as
 // holidays. It's `readonly`, so the compiler rejects one that would change anything.
 
 pub module
@@ -12,6 +12,7 @@ import time { Date }
 import ./src/accrual { accrual_in, counts_days, is_only_period }
 import ./src/cycle
 import ./src/day_count
+import ./src/ending { at_maturity, endings_of }
 import ./src/pricing { Holding }
 import ./src/problem
 import ./src/roll { is_rolled }
@@ -20,6 +21,7 @@ import ./src/schedule {
 }
 import ./src/solver { is_nearest_yield, prevents_yield, solve_yield }
 import ./src/terms as bond_terms
+import ./src/worst { Trade }
 
 pub type Terms = bond_terms.Terms
 pub type Call = bond_terms.Call
@@ -30,6 +32,11 @@ pub type Period = schedule.Period
 pub type Accrual = accrual.Accrual
 pub type Problem = problem.Problem
 pub type Reach = problem.Reach
+pub type Ending = ending.Ending
+pub type EndingPrice = worst.EndingPrice
+pub type PriceToWorst = worst.PriceToWorst
+
+const default_tolerance = 1e-9
 
 pub data Analysis {
   // A yearly rate as a fraction, compounded at the coupon frequency.
@@ -48,7 +55,7 @@ pub fn analyze(
   settlement: Date,
   clean_price: F64,
   is_business_day: readonly fn(Date) -> Bool,
-  tolerance: F64 = 1e-9,
+  tolerance: F64 = default_tolerance,
 ) -> Analysis fails Problem {
   claim if succeeds {
     (
@@ -159,6 +166,17 @@ pub fn price_at_yield(
   price
 }
 
+// Returns the clean price at a yield to each date that the bond could be repaid on, and the lowest.
+pub fn price_to_worst(
+  terms: Terms,
+  settlement: Date,
+  yield: F64,
+  is_business_day: readonly fn(Date) -> Bool,
+  tolerance: F64 = default_tolerance,
+) -> PriceToWorst fails Problem {
+  settle_with_calls(terms, settlement, is_business_day).price_to_worst(yield, tolerance)
+}
+
 fn settle(terms: Terms, settlement: Date, is_business_day: readonly fn(Date) -> Bool) -> Holding
     fails Problem {
   claim if succeeds {
@@ -170,7 +188,26 @@ fn settle(terms: Terms, settlement: Date, is_business_day: readonly fn(Date) -> 
   if not (0.0 < terms.redemption < F64.infinity()) { fail :invalid_redemption }
 
   periods = coupon_schedule(terms, is_business_day)
-  Holding(terms, periods, settlement, accrual_in(periods, terms, settlement))
+  Holding(
+    terms,
+    periods,
+    settlement,
+    accrual_in(periods, terms, settlement),
+    at_maturity(terms, periods),
+  )
+}
+
+fn settle_with_calls(
+  terms: Terms,
+  settlement: Date,
+  is_business_day: readonly fn(Date) -> Bool,
+) -> Trade fails Problem {
+  // Whatever is refused to maturity is refused here too, and before the calls are looked at.
+  held_to_maturity = settle(terms, settlement, is_business_day)
+
+  periods = coupon_schedule(terms, is_business_day)
+  endings = endings_of(terms, periods, settlement, is_business_day)
+  Trade { terms, periods, settlement, accrued: held_to_maturity.accrued, endings }
 }
 
 // Whether `problem` is a true reason that the bond can't be valued on that day.

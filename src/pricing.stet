@@ -3,13 +3,14 @@
 import time { Date }
 import extra/dual { Dual, Elementary }
 import ./accrual { Accrual }
+import ./ending { Ending }
 import ./schedule { Period }
 import ./terms { Terms }
 
 // `years` is the time from settlement to the payment, by the bond's day count.
 data CashFlow { amount: F64, years: F64 }
 
-// What a buyer has once a trade settles. The calendar plays no further part.
+// What a buyer has once a trade settles, up to one ending. The calendar plays no further part.
 pub type Holding {
   pub readonly accrued: Accrual,
   flows: List<CashFlow>,
@@ -17,24 +18,41 @@ pub type Holding {
 }
   claim @periods_per_year == 1.0 or @periods_per_year == 2.0 or @periods_per_year == 4.0
 
-pub fn Holding.new(terms: Terms, periods: [Period], settlement: Date, accrued: Accrual) -> Holding {
+pub fn Holding.new(
+  terms: Terms,
+  periods: [Period],
+  settlement: Date,
+  accrued: Accrual,
+  ending: Ending,
+) -> Holding {
   // Time is added up period by period, since 30/360 counts don't add up across a month's end.
   var years_to_start = -terms.years(accrued.period.start, settlement)
+  var paid_up_to = settlement, years = 0.0
   var flows = List<CashFlow>()
   for period in periods {
     if period.end <= settlement { continue }
 
-    // A coupon can be rolled back to before settlement. The buyer has paid for it in accrued
-    // interest, so it's owed to them at once.
-    years = if period.payment_date <= settlement {
-      0.0
+    (interest, payment_date) = if ending.date < period.end {
+      (ending.interest, ending.payment_date)
     } else {
-      years_to_start + terms.years(period.start, period.payment_date)
+      (period.coupon, period.payment_date)
+    }
+
+    // No time passes in two cases. A coupon can be rolled back to before settlement, and the buyer
+    // has paid for it in accrued interest, so it's owed to them at once. And a call can be rolled
+    // to the same day as the coupon before it.
+    if payment_date > paid_up_to {
+      years = years_to_start + terms.years(period.start, payment_date)
+      paid_up_to = payment_date
     }
 
     // An empty payment is left out, since zero times an overflowed discount factor would be NaN.
-    if period.coupon > 0.0 { flows.push(CashFlow { amount: period.coupon, years }) }
-    if period.end == terms.maturity { flows.push(CashFlow { amount: terms.redemption, years }) }
+    if interest > 0.0 { flows.push(CashFlow { amount: interest, years }) }
+    if ending.date <= period.end {
+      flows.push(CashFlow { amount: ending.price, years })
+      break
+    }
+
     years_to_start += terms.years(period.start, period.end)
   }
 

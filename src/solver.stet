@@ -72,7 +72,7 @@ pub fn solve_yield(holding: Holding, price: F64, tolerance: F64) -> F64 {
   claim terminates
 
   if not price.is_finite() { fail Problem.invalid_price }
-  if not (0.0 <= tolerance < F64.infinity()) { fail Problem.invalid_tolerance }
+  check_tolerance(tolerance)
 
   var low = rank(-holding.periods_per_year) + 1, high = rank(F64.max_value())
   spec first = low
@@ -112,6 +112,10 @@ pub fn solve_yield(holding: Holding, price: F64, tolerance: F64) -> F64 {
   }
 
   from_rank(best)
+}
+
+pub fn check_tolerance(tolerance: F64) {
+  if not (0.0 <= tolerance < F64.infinity()) { fail Problem.invalid_tolerance }
 }
 
 fn reprices(holding: Holding, yield: F64, price: F64, tolerance: F64) -> Bool {
