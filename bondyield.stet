@@ -1,5 +1,5 @@
-// Solves a fixed-rate bond's yield to maturity, and reports its accrued interest, modified duration
-// and convexity.
+// Solves a fixed-rate bond's yield to maturity, or to worst if it can be called, and reports its
+// accrued interest, modified duration and convexity.
 //
 // Prices and other amounts are per 100 of face value. Rates are fractions, so 5% is 0.05.
 //
@@ -33,6 +33,10 @@ pub type Accrual = accrual.Accrual
 pub type Problem = problem.Problem
 pub type Reach = problem.Reach
 pub type Ending = ending.Ending
+pub type Outcome = worst.Outcome
+pub type Solution = worst.Solution
+pub type EndingYield = worst.EndingYield
+pub type YieldToWorst = worst.YieldToWorst
 pub type EndingPrice = worst.EndingPrice
 pub type PriceToWorst = worst.PriceToWorst
 
@@ -164,6 +168,18 @@ pub fn price_at_yield(
   price = holding.clean_price(yield)
   if not price.is_finite() { fail :overflow }
   price
+}
+
+// Solves for the yield to each date that the bond could be repaid on, and picks the lowest. If an
+// ending that has no yield would be worse still, it fails with `:unsolved_ending`.
+pub fn yield_to_worst(
+  terms: Terms,
+  settlement: Date,
+  clean_price: F64,
+  is_business_day: readonly fn(Date) -> Bool,
+  tolerance: F64 = default_tolerance,
+) -> YieldToWorst fails Problem {
+  settle_with_calls(terms, settlement, is_business_day).yield_to_worst(clean_price, tolerance)
 }
 
 // Returns the clean price at a yield to each date that the bond could be repaid on, and the lowest.

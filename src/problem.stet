@@ -25,6 +25,8 @@ pub type Problem =
   | invalid_notice
   | call_out_of_order(Date)
   | invalid_call_price(Date)
+  // The ending's date, and `:no_yield` or `:any_yield_fits`.
+  | unsolved_ending(Date, Problem)
 
 Problem is Shown {
   fn text(self) -> Text {
@@ -51,6 +53,8 @@ Problem is Shown {
       :call_out_of_order(date) => "the call on {date} has to be after the issue date and the call before it, and before maturity"
       :invalid_call_price(date) =>
         "the price of the call on {date} has to be a finite number above zero"
+      :unsolved_ending(date, reason) =>
+        "the bond could be repaid on {date}, and to that date {reason}"
     }
   }
 }

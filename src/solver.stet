@@ -118,7 +118,7 @@ pub fn check_tolerance(tolerance: F64) {
   if not (0.0 <= tolerance < F64.infinity()) { fail Problem.invalid_tolerance }
 }
 
-fn reprices(holding: Holding, yield: F64, price: F64, tolerance: F64) -> Bool {
+pub fn reprices(holding: Holding, yield: F64, price: F64, tolerance: F64) -> Bool {
   repriced = holding.clean_price(yield)
   holding.can_price(yield) and repriced.is_finite() and (repriced - price).abs() <= tolerance
 }
