@@ -1,7 +1,7 @@
 // Compares terms that leave out `coupon_day` with the same terms that give it. The day is found by
 // trying each one in turn, with none of the package's code.
 
-import bondyield { DayCount, Frequency, Roll, Terms, is_weekday }
+import bondyield { Call, DayCount, Frequency, Roll, Terms, is_weekday }
 import time { Date }
 
 fn is_regular(terms: Terms, date: Date, day: Int) -> Bool {
@@ -21,13 +21,24 @@ fn picked_day(terms: Terms) -> time.Day? {
   )
 }
 
-// What each of the four calls returns or fails with.
+// What each of the six requests returns or fails with.
 fn answers(terms: Terms, settlement: Date) -> List<Text> {
+  callable = Terms {
+    ..terms,
+    calls: [Call { date: settlement, price: 100.0, is_continuous: true }],
+  }
+
   [
     "{bondyield.coupon_schedule(terms, is_weekday)}" catch problem { "{problem}" },
     "{bondyield.accrued(terms, settlement, is_weekday)}" catch problem { "{problem}" },
     "{bondyield.price_at_yield(terms, settlement, 0.07, is_weekday)}" catch problem { "{problem}" },
     "{bondyield.analyze(terms, settlement, 99.0, is_weekday)}" catch problem { "{problem}" },
+    "{bondyield.price_to_worst(callable, settlement, 0.07, is_weekday)}" catch problem {
+      "{problem}"
+    },
+    "{bondyield.yield_to_worst(callable, settlement, 101.0, is_weekday)}" catch problem {
+      "{problem}"
+    },
   ]
 }
 

@@ -1,7 +1,7 @@
 // Compares the package with a slow, plain model, on generated bonds. The model calls none of the
 // package's code. It walks through dates a day at a time, and differentiates the price by hand.
 
-import bondyield { Analysis, DayCount, Frequency, Reach, Roll, Terms }
+import bondyield { Analysis, Call, DayCount, Frequency, Problem, Reach, Roll, Terms }
 import time { Date }
 
 // Late days of the month are where conventions differ, so most bonds get one.
@@ -189,8 +189,7 @@ data Value { price: F64, duration: F64, convexity: F64 }
 
 // Duration and convexity are weighted averages over the payments. The weights are their values on
 // the day of the one that's discounted least, so they stay in range at any yield.
-fn Recipe.value(self, current: Int, settlement: Date, yield: F64) -> Value {
-  payments = @payments(current, settlement)
+fn Recipe.value(self, payments: [Payment], yield: F64) -> Value {
   per_year = F64(@per_year())
   growth = 1.0 + yield / per_year
   least_discounted = payments[if yield >= 0.0 { 0 } else { payments.size - 1 }]
@@ -290,7 +289,9 @@ fn TradeRecipe.trade(self) -> Trade {
   Trade { recipe: @recipe, current, settlement }
 }
 
-fn Trade.value(self, yield: F64) -> Value { @recipe.value(@current, @settlement, yield) }
+fn Trade.value(self, yield: F64) -> Value {
+  @recipe.value(@recipe.payments(@current, @settlement), yield)
+}
 
 fn Trade.accrued_interest(self) -> F64 {
   @recipe.interest(@recipe.dates()[@current - 1], @settlement)
@@ -504,4 +505,254 @@ test "a bond of any era costs less at a higher yield, and its price gives its yi
   expect agrees(analysis.yield_to_maturity, yield)
   expect 0.0 <= analysis.accrued.interest <= analysis.accrued.period.coupon
   expect analysis.modified_duration > 0.0 and analysis.convexity > 0.0
+}
+
+type CallPrice = Int where 95 <= it <= 110
+type NoticeDays = Int where 0 <= it <= 45
+
+// Half of these are within a few days of a coupon date, where two payments can be rolled together.
+data CallRecipe {
+  period_pick: u8,
+  day_pick: u16,
+  is_near_coupon: Bool,
+  price: CallPrice,
+  is_continuous: Bool,
+}
+
+type CallRecipes = List<CallRecipe> where it.size <= 5
+
+data CallableRecipe { trade: TradeRecipe, calls: CallRecipes, notice_days: NoticeDays }
+
+data CallableTrade { trade: Trade, terms: Terms }
+
+fn CallableRecipe.callable(self) -> CallableTrade {
+  trade = @trade.trade()
+  terms = trade.recipe.terms()
+  dates = trade.recipe.dates()
+  var calls = @calls.map(call => {
+    days = if call.is_near_coupon { Int(call.day_pick) % 7 - 3 } else { Int(call.day_pick) % 366 }
+    date = shifted(dates[Int(call.period_pick) % dates.size], days)
+    Call { date, price: F64(call.price), is_continuous: call.is_continuous }
+  })
+
+  calls.retain(call => terms.issue < call.date < terms.maturity)
+  calls.sort_by(call => call.date)
+  calls.dedup_by(call => call.date)
+  CallableTrade { trade, terms: Terms { ..terms, calls, notice_days: @notice_days } }
+}
+
+data Repayment { date: Date, price: F64 }
+
+// Asks of each day whether the latest call so far could take effect on it.
+fn CallableTrade.repayments(self) -> List<Repayment> {
+  dates = @trade.recipe.dates()
+  var repayments = List<Repayment>(), used = Set<Date>()
+  for waited, date in @trade.settlement.through(shifted(@terms.maturity, -1)) {
+    if waited == 0 or waited < @terms.notice_days { continue }
+
+    call = @terms.calls.last_where(each => each.date <= date) else continue
+    if not call.is_continuous and date != call.date { continue }
+
+    if not used.has(call.date) or dates.has(date) {
+      repayments.push(Repayment { date, price: call.price })
+    }
+
+    used.add(call.date)
+  }
+
+  repayments.push(Repayment { date: @terms.maturity, price: 100.0 })
+  repayments
+}
+
+// The issue date, and then every coupon date up to this one.
+fn Trade.dates_until(self, date: Date) -> List<Date> {
+  @recipe.dates().filter(each => each <= date)
+}
+
+fn Trade.unfinished_interest(self, date: Date) -> F64 {
+  @recipe.interest(@dates_until(date).last() else panic("it's after issue"), date)
+}
+
+// The time to what's paid for a period, if it's the last of `dates` that ends it.
+fn Trade.years_to_payment(self, dates: [Date]) -> F64 {
+  last = dates.size - 1
+  paid = @recipe.paid_on(dates[last])
+  if paid <= @settlement { return 0.0 }
+  if last > @current and paid == @recipe.paid_on(dates[last - 1]) {
+    return @years_to_payment(dates[..last])
+  }
+
+  var years = @recipe.years(dates[last - 1], paid) - @recipe.years(dates[@current - 1], @settlement)
+  for earlier in @current..last { years += @recipe.years(dates[earlier - 1], dates[earlier]) }
+  years
+}
+
+fn Trade.value_to(self, repayment: Repayment, yield: F64) -> Value {
+  var dates = @dates_until(repayment.date)
+  dates.push_unique(repayment.date)
+
+  var payments = List<Payment>()
+  for i in @current..dates.size {
+    amount = @recipe.interest(dates[i - 1], dates[i])
+      + if i == dates.size - 1 { repayment.price } else { 0.0 }
+    if amount > 0.0 {
+      payments.push(Payment { amount, years: @years_to_payment(dates[..i + 1]) })
+    }
+  }
+
+  @recipe.value(payments, yield)
+}
+
+fn Trade.clean_price_to(self, repayment: Repayment, yield: F64) -> F64 {
+  @value_to(repayment, yield).price - @accrued_interest()
+}
+
+// Returns the lowest price.
+fn CallableTrade.checked_price_to_worst(self, yield: F64) -> F64 {
+  priced = bondyield.price_to_worst(@terms, @trade.settlement, yield, is_open)
+  repayments = @repayments()
+  expect priced.endings.map(each => Repayment { date: each.ending.date, price: each.ending.price })
+    == repayments
+  for i, each in priced.endings {
+    expect each.ending.payment_date == @trade.recipe.paid_on(each.ending.date)
+    expect agrees(each.ending.interest, @trade.unfinished_interest(each.ending.date))
+    expect agrees(each.clean_price, @trade.clean_price_to(repayments[i], yield))
+  }
+
+  expect priced.clean_price == priced.endings.map(each => each.clean_price).min()
+  expect priced.worst
+    == priced.endings.last_where(each => each.clean_price - priced.clean_price <= 1e-9)?.ending
+  priced.clean_price
+}
+
+// The price is the lowest at `yield`, so no ending can be worse, and the request can't fail unless
+// the ending that gave it has no time left.
+fn CallableTrade.expect_to_agree(self, yield: F64) {
+  price = @checked_price_to_worst(yield)
+  repayments = @repayments()
+  has_no_time = repayments.map(each => @trade.value_to(each, 0.0).duration < 1e-11)
+  found = bondyield.yield_to_worst(
+    @terms, @trade.settlement, price, is_open,
+  ) catch :unsolved_ending(date, _) {
+    expect repayments.find_where(each => each.date == date) is some(i) and has_no_time[i]
+    return
+  }
+
+  expect found.endings.map(each => each.ending.date) == repayments.map(each => each.date)
+  expect found.accrued == bondyield.accrued(@trade.recipe.terms(), @trade.settlement, is_open)
+  for i, each in found.endings {
+    :solved(solution) = each.outcome else continue
+    value = @trade.value_to(repayments[i], solution.yield)
+    expect found.yield <= solution.yield
+    expect agrees(value.price - @trade.accrued_interest(), price)
+    expect has_same_digits(solution.modified_duration, value.duration)
+    expect has_same_digits(solution.convexity, value.convexity)
+  }
+
+  if not has_no_time.has(true) { expect agrees(found.yield, yield) }
+  expect (@checked_price_to_worst(found.yield) - price).abs() <= 1e-9
+
+  worst = repayments.last_where(
+    each => (@trade.clean_price_to(each, found.yield) - price).abs() <= 1e-9
+  ) else panic("the yield to worst reprices no ending")
+  value = @trade.value_to(worst, found.yield)
+  expect found.worst.date == worst.date
+  expect agrees(found.modified_duration, value.duration)
+    and agrees(found.convexity, value.convexity)
+}
+
+test "the endings, and the price and the yield to each and to worst, agree with the model" (
+  recipe: CallableRecipe,
+  yield_pick: BasisPoints,
+) {
+  recipe.callable().expect_to_agree(F64(yield_pick - 200) / 10_000.0)
+}
+
+// Few generated calls are rolled to the same day as a coupon, or back to settlement.
+test "a call within days of both settlement and a coupon agrees with the model" {
+  recipe = Recipe {
+    ..one_period_bond,
+    day_count: each(DayCount.all),
+    roll: each(Roll.all),
+    coupon_day: each(CouponDay.twenty_ninth, :month_end),
+    first_month: each(1, 2, 5),
+    odd_first_period: 100,
+    regular_periods: 1,
+  }
+
+  coupon_date = recipe.regular_date(0)
+  for days_left in 1..=3 {
+    for days_on in -2..=2 {
+      trade = Trade { recipe, current: 1, settlement: shifted(coupon_date, -days_left) }
+      call = Call { date: shifted(coupon_date, days_on), price: 99.0, is_continuous: false }
+      terms = Terms { ..recipe.terms(), calls: [call], notice_days: 0 }
+      CallableTrade { trade, terms }.expect_to_agree(0.06)
+    }
+  }
+}
+
+// Far from par, a call that's days away has no yield.
+test "at any price, no ending is worth less at the yield to worst than the buyer pays" (
+  recipe: CallableRecipe,
+  price_pick: u8,
+) {
+  CallableTrade { trade, terms } = recipe.callable()
+  price = F64(price_pick)
+  found = bondyield.yield_to_worst(
+    terms, trade.settlement, price, is_open,
+  ) catch :unsolved_ending(_, reason) {
+    expect reason is :no_yield(_) | :any_yield_fits
+    return
+  }
+
+  priced = bondyield.price_to_worst(terms, trade.settlement, found.yield, is_open)
+  expect (priced.clean_price - price).abs() <= 1e-9
+  for i, each in found.endings {
+    yield = each.outcome.yield() else continue
+    repriced = bondyield.price_to_worst(terms, trade.settlement, yield, is_open).endings[i]
+    expect found.yield <= yield and (repriced.clean_price - price).abs() <= 1e-9
+  }
+}
+
+test "with no calls, the answers to worst are exactly those to maturity" (
+  recipe: TradeRecipe,
+  price_pick: u8,
+) {
+  Trade { recipe: bond, settlement, .. } = recipe.trade()
+  terms = bond.terms()
+  price = F64(price_pick)
+  analysis = bondyield.analyze(terms, settlement, price, is_open) catch problem {
+    expect bondyield.yield_to_worst(
+      terms, settlement, price, is_open,
+    ) fails Problem.unsolved_ending(terms.maturity, problem)
+    return
+  }
+
+  found = bondyield.yield_to_worst(terms, settlement, price, is_open)
+  expect found.yield == analysis.yield_to_maturity and found.accrued == analysis.accrued
+  expect found.modified_duration == analysis.modified_duration
+  expect found.convexity == analysis.convexity
+  expect bondyield.price_to_worst(terms, settlement, found.yield, is_open).clean_price
+    == bondyield.price_at_yield(terms, settlement, found.yield, is_open)
+}
+
+// What the four requests to maturity return or fail with.
+fn answers_to_maturity(terms: Terms, settlement: Date) -> List<Text> {
+  [
+    "{bondyield.coupon_schedule(terms, is_open)}",
+    "{bondyield.accrued(terms, settlement, is_open)}",
+    "{bondyield.price_at_yield(terms, settlement, 0.07, is_open)}",
+    "{bondyield.analyze(terms, settlement, 99.0, is_open)}" catch problem { "{problem}" },
+  ]
+}
+
+test "the requests to maturity ignore any calls and any notice period" (
+  recipe: TradeRecipe,
+  calls: List<Call>,
+  notice_days: Int,
+) {
+  trade = recipe.trade()
+  terms = trade.recipe.terms()
+  expect answers_to_maturity(Terms { ..terms, calls, notice_days }, trade.settlement)
+    == answers_to_maturity(terms, trade.settlement)
 }
