@@ -1,6 +1,7 @@
-// Runs the longest bond that dates allow, and the longest search of a calendar.
+// Runs the longest bond that dates allow, a bond with thousands of endings, and the longest
+// search of a calendar.
 
-import bondyield { DayCount, Terms, is_weekday }
+import bondyield { Call, DayCount, Terms, is_weekday }
 import time { Date }
 
 const settlement = Date { year: 0, month: 3, day: 31 }
@@ -17,6 +18,19 @@ fn longest_bond(day_count: DayCount) -> Terms {
 
 fn check_near(what: Str, found: F64, expected: F64) {
   if not ((found - expected).abs() <= 1e-10) { panic("{what} is {found}, and not {expected}") }
+}
+
+// Above par, a bond that can be called at par is worst at its first call.
+fn check_callable(terms: Terms, endings: Int) {
+  price = bondyield.price_to_worst(terms, settlement, 0.04, is_weekday).clean_price
+  found = bondyield.yield_to_worst(terms, settlement, price, is_weekday)
+  if found.endings.size != endings { panic("an ending is missing") }
+  if found.worst.date != terms.calls[0].date { panic("the worst ending is {found.worst.date}") }
+  check_near("the yield to worst", found.yield, 0.04)
+}
+
+fn par_call(year: time.Year, is_continuous: Bool) -> Call {
+  Call { date: Date { year, month: 3, day: 31 }, price: 100.0, is_continuous }
 }
 
 fn main() {
@@ -40,6 +54,12 @@ fn main() {
     check_near("the duration", analysis.modified_duration, 16.0)
     check_near("the convexity", analysis.convexity, 2.0 * 16.0 * 16.0)
   }
+
+  // The time grows with the endings times the coupons, so a bond with 40,000 of each takes minutes.
+  longest = longest_bond(:actual_actual)
+  check_callable(Terms { ..longest, calls: [par_call(1, false), par_call(9999, true)] }, 5)
+  maturity = Date { year: 1000, month: 12, day: 31 }
+  check_callable(Terms { ..longest, maturity, calls: [par_call(1, true)] }, 4_000)
 
   _ = bondyield.coupon_schedule(longest_bond(:thirty_360), _ => false) catch :no_business_day(_) {
     return

@@ -71,7 +71,9 @@ for call in \
   'coupon_schedule(terms' \
   'accrued(terms, day' \
   'price_at_yield(terms, day, 0.05' \
-  'analyze(terms, day, 99.0'
+  'analyze(terms, day, 99.0' \
+  'yield_to_worst(terms, day, 99.0' \
+  'price_to_worst(terms, day, 0.05'
 do
   check "$call" calendar.is_open || fail "$call, …) rejects a calendar that's only read"
   check "$call" Exchange.is_open || fail "$call, …) rejects a port that's only read"
