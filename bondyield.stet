@@ -221,7 +221,7 @@ fn settle_with_calls(
   // Whatever is refused to maturity is refused here too, and before the calls are looked at.
   held_to_maturity = settle(terms, settlement, is_business_day)
 
-  periods = coupon_schedule(terms, is_business_day)
+  periods = periods_of(terms, is_business_day)
   endings = endings_of(terms, periods, settlement, is_business_day)
   Trade { terms, periods, settlement, accrued: held_to_maturity.accrued, endings }
 }

@@ -63,7 +63,7 @@ pub spec fn counts_days(accrual: Accrual, terms: Terms, settlement: Date) -> Boo
   }
 }
 
-proof fn chain_is_ordered(periods: [Period]) {
+pub proof fn chain_is_ordered(periods: [Period]) {
   require is_chain(periods)
   claim every j in 0..periods.size {
     every i in 0..j { periods[i].end <= periods[j].start }
@@ -72,7 +72,7 @@ proof fn chain_is_ordered(periods: [Period]) {
   if periods.size > 1 { chain_is_ordered(periods[..periods.size - 1]) }
 }
 
-proof fn chain_covers(periods: [Period], date: Date) {
+pub proof fn chain_covers(periods: [Period], date: Date) {
   require periods.size > 0, is_chain(periods)
   claim if periods[0].start <= date < periods[periods.size - 1].end {
     any period in periods { period.contains(date) }

@@ -1,10 +1,11 @@
 // The dates on which a bond could be repaid, by a call or at maturity.
 
 import time { Date }
+import ./accrual { chain_covers, chain_is_ordered }
 import ./problem { Problem }
-import ./roll { rolled }
-import ./schedule { Period }
-import ./terms { Terms }
+import ./roll { is_rolled, rolled }
+import ./schedule { Period, ends_on_coupon_dates, is_schedule }
+import ./terms { Call, Terms }
 
 // A way for the bond to end. The amounts are per 100 of face value.
 pub data Ending {
@@ -20,6 +21,102 @@ pub data Ending {
 
 data Repayment { date: Date, price: F64 }
 
+// The next few functions are the rules for calls, as claims state them.
+
+spec fn is_in_order(terms: Terms, i: Int) -> Bool {
+  terms.calls.get(i) is some(call)
+    and terms.issue < call.date < terms.maturity
+    and if terms.calls.get(i - 1) is some(previous) { previous.date < call.date }
+}
+
+spec fn has_valid_price(call: Call) -> Bool { call.price.is_finite() and call.price > 0.0 }
+
+spec fn are_valid_before(terms: Terms, end: Int) -> Bool {
+  every i, call in terms.calls {
+    if i < end { is_in_order(terms, i) and has_valid_price(call) }
+  }
+}
+
+pub spec fn has_valid_calls(terms: Terms) -> Bool {
+  terms.notice_days >= 0 and are_valid_before(terms, terms.calls.size)
+}
+
+// Whether `problem` is a true fault of the notice period, or of the first call that has one.
+pub spec fn has_call_fault(terms: Terms, problem: Problem) -> Bool {
+  if problem is :invalid_notice { return terms.notice_days < 0 }
+
+  any i, call in terms.calls {
+    are_valid_before(terms, i) and match problem {
+      :call_out_of_order(date) => date == call.date and not is_in_order(terms, i)
+      :invalid_call_price(date) => date == call.date and not has_valid_price(call)
+      else => false
+    }
+  }
+}
+
+// Whether call number `i` could take effect on this date.
+spec fn can_take_effect(terms: Terms, i: Int, settlement: Date, date: Date) -> Bool {
+  terms.calls.get(i) is some(call)
+    and settlement < date
+    and date.day_number() - settlement.day_number() >= terms.notice_days
+    and if call.is_continuous {
+      call.date
+        <= date
+        < if terms.calls.get(i + 1) is some(next) { next.date } else { terms.maturity }
+    } else {
+      date == call.date
+    }
+}
+
+// A call gives an ending on the first day that it could take effect, and on each such coupon date.
+spec fn gives_ending(terms: Terms, i: Int, settlement: Date, date: Date) -> Bool {
+  can_take_effect(terms, i, settlement, date)
+    and (terms.is_coupon_date(date) or every day: Date {
+      if can_take_effect(terms, i, settlement, day) { date <= day }
+    })
+}
+
+spec fn is_call_ending(terms: Terms, settlement: Date, date: Date, price: F64) -> Bool {
+  any i, call in terms.calls {
+    gives_ending(terms, i, settlement, date) and identical(price, call.price)
+  }
+}
+
+// Each ending that the rules allow is there once, at its price, and in date order. No other is.
+pub spec fn lists_endings(endings: [Ending], terms: Terms, settlement: Date) -> Bool {
+  opaque
+
+  endings.last() is some(last)
+    and last.date == terms.maturity
+    and identical(last.price, terms.redemption)
+    and (every k in 1..endings.size { endings[k - 1].date < endings[k].date })
+    and (every k in 0..endings.size - 1 {
+      is_call_ending(terms, settlement, endings[k].date, endings[k].price)
+    })
+    and every i in 0..terms.calls.size {
+      every date: Date {
+        if gives_ending(terms, i, settlement, date) {
+          any ending in endings { ending.date == date }
+        }
+      }
+    }
+}
+
+// Whether `problem` is a true reason for a bond that has a schedule to have no list of endings.
+pub spec fn prevents_endings(
+  problem: Problem,
+  terms: Terms,
+  settlement: Date,
+  is_business_day: readonly fn(Date) -> Bool,
+) -> Bool {
+  if problem is :no_business_day(date) {
+    (any i in 0..terms.calls.size { gives_ending(terms, i, settlement, date) })
+      and is_rolled(none, date, terms.roll, is_business_day)
+  } else {
+    has_call_fault(terms, problem)
+  }
+}
+
 // Returns the endings that are left for a buyer, in date order. The last is maturity.
 pub fn endings_of(
   terms: Terms,
@@ -27,11 +124,46 @@ pub fn endings_of(
   settlement: Date,
   is_business_day: readonly fn(Date) -> Bool,
 ) -> List<Ending> {
+  proved require is_schedule(periods, terms), ends_on_coupon_dates(periods, terms)
+  proved require every period in periods {
+    rolled(period.end, terms.roll, is_business_day) == period.payment_date
+  }
+
+  claim if succeeds {
+    has_valid_calls(terms) and lists_endings(result, terms, settlement)
+  }
+
+  claim if succeeds {
+    result.size > 0 and identical(result[result.size - 1], at_maturity(terms, periods))
+  }
+
+  claim if succeeds and terms.calls.is_empty() { result.size == 1 }
+  claim if succeeds {
+    every ending in result {
+      rolled(ending.date, terms.roll, is_business_day) == ending.payment_date
+    }
+  }
+
+  claim if fails problem {
+    prevents_endings(problem, terms, settlement, is_business_day)
+  }
+
   check_calls(terms)
 
+  repayments = early_repayments(terms, periods, settlement)
   var endings = List<Ending>()
-  for repayment in early_repayments(terms, periods, settlement) {
+  for k, repayment in repayments {
+    invariant endings.size == k
+    invariant every j in 0..k {
+      endings[j].date == repayments[j].date and identical(endings[j].price, repayments[j].price)
+    }
+
+    invariant every ending in endings {
+      rolled(ending.date, terms.roll, is_business_day) == ending.payment_date
+    }
+
     Repayment { date, price } = repayment
+    proof chain_covers(periods, date)
     period = periods.first_where(each => each.contains(date)) else panic("the bond is outstanding")
     payment_date = rolled(date, terms.roll, is_business_day) else fail Problem.no_business_day(date)
     endings.push(Ending { date, price, interest: terms.interest(period.start, date), payment_date })
@@ -47,10 +179,16 @@ pub fn at_maturity(terms: Terms, periods: [Period]) -> Ending {
 }
 
 fn check_calls(terms: Terms) {
+  claim succeeds == has_valid_calls(terms)
+  claim if fails problem { has_call_fault(terms, problem) }
+
   if terms.notice_days < 0 { fail Problem.invalid_notice }
 
   var previous = terms.issue
-  for call in terms.calls {
+  for i, call in terms.calls {
+    invariant are_valid_before(terms, i)
+    invariant previous == if i > 0 { terms.calls[i - 1].date } else { terms.issue }
+
     if not (previous < call.date < terms.maturity) { fail Problem.call_out_of_order(call.date) }
     if not (0.0 < call.price < F64.infinity()) { fail Problem.invalid_call_price(call.date) }
     previous = call.date
@@ -58,25 +196,85 @@ fn check_calls(terms: Terms) {
 }
 
 fn early_repayments(terms: Terms, periods: [Period], settlement: Date) -> List<Repayment> {
-  // Even with no notice, a call has to come after settlement.
-  earliest = settlement.plus_days(max(terms.notice_days, 1)) else return []
+  proved require has_valid_calls(terms),
+    is_schedule(periods, terms),
+    ends_on_coupon_dates(periods, terms)
 
-  var repayments = List<Repayment>()
-  for i, call in terms.calls {
-    first = max(call.date, earliest)
-    closes = terms.calls.get(i + 1)?.date else terms.maturity
-    is_open = if call.is_continuous { first < closes } else { first == call.date }
-    if not is_open { continue }
-
-    repayments.push(Repayment { date: first, price: call.price })
-    if not call.is_continuous { continue }
-
-    for period in periods {
-      if first < period.end < closes {
-        repayments.push(Repayment { date: period.end, price: call.price })
+  claim every k in 1..result.size { result[k - 1].date < result[k].date }
+  claim every each in result { terms.issue < each.date < terms.maturity }
+  claim every each in result { is_call_ending(terms, settlement, each.date, each.price) }
+  claim every i in 0..terms.calls.size {
+    every date: Date {
+      if gives_ending(terms, i, settlement, date) {
+        any each in result { each.date == date }
       }
     }
   }
 
+  var repayments = List<Repayment>()
+  for i, call in terms.calls {
+    invariant every k in 1..repayments.size { repayments[k - 1].date < repayments[k].date }
+    invariant every each in repayments {
+      terms.issue < each.date < (terms.calls.get(i)?.date else terms.maturity)
+    }
+
+    invariant every each in repayments { is_call_ending(terms, settlement, each.date, each.price) }
+    invariant every j in 0..i {
+      every date: Date {
+        if gives_ending(terms, j, settlement, date) {
+          any each in repayments { each.date == date }
+        }
+      }
+    }
+
+    repayments.extend(dates_of_call(terms, i, periods, settlement)
+      .map(date => Repayment { date, price: call.price }))
+  }
+
   repayments
+}
+
+// Returns the dates on which call number `i` gives an ending.
+fn dates_of_call(terms: Terms, i: Int, periods: [Period], settlement: Date) -> List<Date> {
+  proved require 0 <= i < terms.calls.size,
+    is_schedule(periods, terms),
+    ends_on_coupon_dates(periods, terms)
+
+  claim every k in 1..result.size { result[k - 1] < result[k] }
+  claim every date in result { gives_ending(terms, i, settlement, date) }
+  claim every date: Date {
+    if gives_ending(terms, i, settlement, date) { result.has(date) }
+  }
+
+  // Even with no notice, a call has to come after settlement.
+  earliest = settlement.plus_days(max(terms.notice_days, 1)) else return []
+  call = terms.calls[i]
+  if not call.is_continuous {
+    return if earliest <= call.date { [call.date] } else { [] }
+  }
+
+  first = max(call.date, earliest)
+  closes = terms.calls.get(i + 1)?.date else terms.maturity
+  if first >= closes { return [] }
+
+  prove every day: Date {
+    can_take_effect(terms, i, settlement, day) == (first <= day < closes)
+  }
+
+  prove can_take_effect(terms, i, settlement, first)
+  proof chain_is_ordered(periods)
+  var dates: List<Date> = [first]
+  for at, period in periods {
+    invariant dates.size > 0 and dates[0] == first
+    invariant every k in 1..dates.size { dates[k - 1] < dates[k] }
+    invariant every date in dates { date == first or (at > 0 and date <= periods[at - 1].end) }
+    invariant every date in dates { gives_ending(terms, i, settlement, date) }
+    invariant every j in 0..at {
+      if first < periods[j].end < closes { dates.has(periods[j].end) }
+    }
+
+    if first < period.end < closes { dates.push(period.end) }
+  }
+
+  dates
 }
