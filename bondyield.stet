@@ -12,7 +12,7 @@ import time { Date }
 import ./src/accrual { accrual_in, counts_days, is_only_period }
 import ./src/cycle
 import ./src/day_count
-import ./src/ending { at_maturity, endings_of }
+import ./src/ending { at_maturity, endings_of, has_valid_calls, lists_endings, prevents_endings }
 import ./src/pricing { Holding }
 import ./src/problem
 import ./src/roll { is_rolled }
@@ -179,6 +179,22 @@ pub fn yield_to_worst(
   is_business_day: readonly fn(Date) -> Bool,
   tolerance: F64 = default_tolerance,
 ) -> YieldToWorst fails Problem {
+  claim if succeeds {
+    any trade: Trade {
+      is_trade(trade, terms, settlement, is_business_day)
+        and trade.is_yield_to_worst(result, clean_price, tolerance)
+    }
+  }
+
+  claim if fails problem {
+    prevents_trade(problem, terms, settlement, is_business_day)
+      or prevents_endings(problem, terms, settlement, is_business_day)
+      or any trade: Trade {
+        is_trade(trade, terms, settlement, is_business_day)
+          and trade.prevents_yield_to_worst(problem, clean_price, tolerance)
+      }
+  }
+
   settle_with_calls(terms, settlement, is_business_day).yield_to_worst(clean_price, tolerance)
 }
 
@@ -190,6 +206,22 @@ pub fn price_to_worst(
   is_business_day: readonly fn(Date) -> Bool,
   tolerance: F64 = default_tolerance,
 ) -> PriceToWorst fails Problem {
+  claim if succeeds {
+    any trade: Trade {
+      is_trade(trade, terms, settlement, is_business_day)
+        and trade.is_price_to_worst(result, yield, tolerance)
+    }
+  }
+
+  claim if fails problem {
+    prevents_trade(problem, terms, settlement, is_business_day)
+      or prevents_endings(problem, terms, settlement, is_business_day)
+      or any trade: Trade {
+        is_trade(trade, terms, settlement, is_business_day)
+          and trade.prevents_price_to_worst(problem, yield, tolerance)
+      }
+  }
+
   settle_with_calls(terms, settlement, is_business_day).price_to_worst(yield, tolerance)
 }
 
@@ -218,12 +250,45 @@ fn settle_with_calls(
   settlement: Date,
   is_business_day: readonly fn(Date) -> Bool,
 ) -> Trade fails Problem {
+  claim if succeeds { is_trade(result, terms, settlement, is_business_day) }
+  claim if fails problem {
+    prevents_trade(problem, terms, settlement, is_business_day)
+      or prevents_endings(problem, terms, settlement, is_business_day)
+  }
+
+  claim if succeeds and terms.calls.is_empty() {
+    result.endings.size == 1
+      and identical(result.held_to(result.endings[0]), settle(terms, settlement, is_business_day))
+  }
+
   // Whatever is refused to maturity is refused here too, and before the calls are looked at.
   held_to_maturity = settle(terms, settlement, is_business_day)
 
-  periods = periods_of(terms, is_business_day)
+  periods = coupon_schedule(terms, is_business_day)
   endings = endings_of(terms, periods, settlement, is_business_day)
   Trade { terms, periods, settlement, accrued: held_to_maturity.accrued, endings }
+}
+
+// The calls decide a trade's endings, and change neither its schedule nor its accrued interest.
+spec fn is_trade(
+  trade: Trade,
+  terms: Terms,
+  settlement: Date,
+  is_business_day: readonly fn(Date) -> Bool,
+) -> Bool {
+  opaque
+
+  identical(trade.terms, terms)
+    and trade.settlement == settlement
+    and coupon_schedule(terms, is_business_day) returns periods
+    and identical(trade.periods, periods)
+    and accrued(terms, settlement, is_business_day) returns owed
+    and identical(trade.accrued, owed)
+    and has_valid_calls(terms)
+    and lists_endings(trade.endings, terms, settlement)
+    and every ending in trade.endings {
+      is_rolled(ending.payment_date, ending.date, terms.roll, is_business_day)
+    }
 }
 
 // Whether `problem` is a true reason that the bond can't be valued on that day.

@@ -2,7 +2,7 @@
 // calendars that it's given, so these give it any set of closed days at all.
 
 import time { Date }
-import ./bondyield { Accrual, Analysis, Period, Problem, Terms }
+import ./bondyield { Accrual, Analysis, Period, PriceToWorst, Problem, Terms, YieldToWorst }
 
 pub fn schedule_on_any_calendar(terms: Terms, closed: Set<Date>) -> List<Period> fails Problem {
   claim never panics
@@ -38,4 +38,30 @@ pub fn analysis_on_any_calendar(
   claim terminates
 
   bondyield.analyze(terms, settlement, price, date => not closed.has(date), tolerance)
+}
+
+pub fn yield_to_worst_on_any_calendar(
+  terms: Terms,
+  settlement: Date,
+  price: F64,
+  tolerance: F64,
+  closed: Set<Date>,
+) -> YieldToWorst fails Problem {
+  claim never panics
+  claim terminates
+
+  bondyield.yield_to_worst(terms, settlement, price, date => not closed.has(date), tolerance)
+}
+
+pub fn price_to_worst_on_any_calendar(
+  terms: Terms,
+  settlement: Date,
+  yield: F64,
+  tolerance: F64,
+  closed: Set<Date>,
+) -> PriceToWorst fails Problem {
+  claim never panics
+  claim terminates
+
+  bondyield.price_to_worst(terms, settlement, yield, date => not closed.has(date), tolerance)
 }

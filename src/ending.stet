@@ -126,7 +126,7 @@ pub fn endings_of(
 ) -> List<Ending> {
   proved require is_schedule(periods, terms), ends_on_coupon_dates(periods, terms)
   proved require every period in periods {
-    rolled(period.end, terms.roll, is_business_day) == period.payment_date
+    is_rolled(period.payment_date, period.end, terms.roll, is_business_day)
   }
 
   claim if succeeds {
@@ -140,7 +140,7 @@ pub fn endings_of(
   claim if succeeds and terms.calls.is_empty() { result.size == 1 }
   claim if succeeds {
     every ending in result {
-      rolled(ending.date, terms.roll, is_business_day) == ending.payment_date
+      is_rolled(ending.payment_date, ending.date, terms.roll, is_business_day)
     }
   }
 
@@ -159,7 +159,7 @@ pub fn endings_of(
     }
 
     invariant every ending in endings {
-      rolled(ending.date, terms.roll, is_business_day) == ending.payment_date
+      is_rolled(ending.payment_date, ending.date, terms.roll, is_business_day)
     }
 
     Repayment { date, price } = repayment
