@@ -222,6 +222,12 @@ pub fn price_to_worst(
       }
   }
 
+  claim if succeeds
+      and terms.calls.is_empty()
+      and price_at_yield(terms, settlement, yield, is_business_day) returns price {
+    identical(result.clean_price, price)
+  }
+
   settle_with_calls(terms, settlement, is_business_day).price_to_worst(yield, tolerance)
 }
 
@@ -256,6 +262,7 @@ fn settle_with_calls(
       or prevents_endings(problem, terms, settlement, is_business_day)
   }
 
+  // With no calls, the one ending has the very payments that are valued to maturity.
   claim if succeeds and terms.calls.is_empty() {
     result.endings.size == 1
       and identical(result.held_to(result.endings[0]), settle(terms, settlement, is_business_day))
