@@ -218,7 +218,6 @@ fn early_repayments(terms: Terms, periods: [Period], settlement: Date) -> List<R
       terms.issue < each.date < (terms.calls.get(i)?.date else terms.maturity)
     }
 
-    invariant every each in repayments { is_call_ending(terms, settlement, each.date, each.price) }
     invariant every j in 0..i {
       every date: Date {
         if gives_ending(terms, j, settlement, date) {
@@ -257,6 +256,7 @@ fn dates_of_call(terms: Terms, i: Int, periods: [Period], settlement: Date) -> L
   closes = terms.calls.get(i + 1)?.date else terms.maturity
   if first >= closes { return [] }
 
+  // The prover can find this by itself, but it's why the loop below is right.
   prove every day: Date {
     can_take_effect(terms, i, settlement, day) == (first <= day < closes)
   }
@@ -266,7 +266,6 @@ fn dates_of_call(terms: Terms, i: Int, periods: [Period], settlement: Date) -> L
   var dates: List<Date> = [first]
   for at, period in periods {
     invariant dates.size > 0 and dates[0] == first
-    invariant every k in 1..dates.size { dates[k - 1] < dates[k] }
     invariant every date in dates { date == first or (at > 0 and date <= periods[at - 1].end) }
     invariant every date in dates { gives_ending(terms, i, settlement, date) }
     invariant every j in 0..at {
