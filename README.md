@@ -1,6 +1,7 @@
 # bondyield
 A Stet package that solves a fixed-rate bond's yield to maturity from its clean price. It also gives
 the accrued interest, and the modified duration and convexity from exact derivatives of the price.
+For a callable bond, it gives the yield and the price to each call, and to worst.
 
 Add it to your program with `stet add PATH/TO/THIS/FOLDER finance/bondyield`, and then:
 
@@ -33,19 +34,21 @@ fn main() {
 Prices and other amounts are per 100 of face value. Rates are fractions, so 5% is 0.05.
 demo/main.stet is a longer example, with a long first period and a refused price.
 
-| Call | What it returns |
+| Request | What it returns |
 |-|-|
 | `analyze(terms, settlement, clean_price, calendar, tolerance = 1e-9)` | The yield, the accrual, the modified duration and the convexity |
 | `price_at_yield(terms, settlement, yield, calendar)` | The clean price |
 | `accrued(terms, settlement, calendar)` | The current period, its days, and the days and interest accrued |
 | `coupon_schedule(terms, calendar)` | Each period's start, end, payment date and coupon |
+| `yield_to_worst(terms, settlement, clean_price, calendar, tolerance = 1e-9)` | The accrual, and the yield, modified duration and convexity to each ending and to worst |
+| `price_to_worst(terms, settlement, yield, calendar, tolerance = 1e-9)` | The clean price to each ending, and the lowest |
 
 The calendar is a function that says whether a date is a business day. It decides weekends as well
 as holidays, and `is_weekday` is one that has no holidays.
 
-A call that can't answer fails with a `Problem`, which prints as a sentence. If no yield gives the
-price, that's `:no_yield(reach)`, where `reach.lowest` and `reach.highest` are the range of clean
-prices that it could reach, and `reach.nearest` is the closest that it came.
+A request that can't be answered fails with a `Problem`, which prints as a sentence. If no yield
+gives the price, that's `:no_yield(reach)`, where `reach.lowest` and `reach.highest` are the range
+of clean prices that it could reach, and `reach.nearest` is the closest that it came.
 
 ## Terms
 | Field | Meaning |
@@ -59,6 +62,68 @@ prices that it could reach, and `reach.nearest` is the closest that it came.
 | `coupon_day` | The day of the month that coupons fall on, where 31 is the end of each month. If you give it, it decides. Otherwise it's inferred, as below |
 | `redemption` | What's repaid at maturity. The default is 100 |
 | `roll` | `:following` (the default), `:modified_following`, `:preceding`, `:modified_preceding` or `:unadjusted` |
+| `calls` | Each has a `date`, a `price` and `is_continuous`. There are none by default |
+| `notice_days` | The calendar days of notice that a call needs. The default is 30 |
+
+## Callable bonds
+```stet
+import time { Date }
+import finance/bondyield { Call, Terms, is_weekday }
+
+fn main() {
+  terms = Terms {
+    issue: Date { year: 2024, month: 6, day: 1 },
+    maturity: Date { year: 2044, month: 6, day: 1 },
+    coupon_rate: 0.05,
+    frequency: :semiannual,
+    day_count: :thirty_360,
+    calls: [Call { date: Date { year: 2034, month: 6, day: 1 }, price: 100.0, is_continuous: true }],
+  }
+
+  settlement = Date { year: 2027, month: 1, day: 8 }
+  found = bondyield.yield_to_worst(terms, settlement, 108.0, is_weekday)
+  Console.print("{found.yield.to_fixed(6)} to {found.worst.date}")  // 0.037507 to 2034-06-01
+  Console.print(found.modified_duration.to_fixed(4))  // 6.1799
+
+  for each in found.endings {
+    match each.outcome {
+      :solved(solution) => Console.print("{each.ending.date} {solution.yield.to_fixed(6)}")
+      :unsolved(reason) => Console.print("{each.ending.date} {reason}")
+    }
+  }
+
+  priced = bondyield.price_to_worst(terms, settlement, 0.06, is_weekday)
+  Console.print("{priced.clean_price.to_fixed(6)} to {priced.worst.date}")  // 89.282698 to 2044-06-01
+}
+```
+
+Only those two requests look at `calls` and `notice_days`. They refuse a negative notice period.
+Call dates have to be strictly increasing, after the issue date and before maturity, and call prices
+finite and above zero, or the refusal names the date of the first call at fault.
+
+An **ending** is a date on which the bond could be repaid. It has that `date`, its `price`, the
+`interest` of any unfinished period, and the rolled `payment_date` of both. Coupons are paid as
+usual up to and including that date.
+
+- Maturity is always an ending.
+- A call can only take effect after settlement, and at least `notice_days` after it.
+- A call that isn't continuous gives an ending on its date.
+- A continuous call is open from its date until the day before the next call's date, or before
+  maturity if it's the last. It gives an ending on the first day that it can take effect, and on
+  each later coupon date while it's open. **Its other days aren't tried,** so a call on one of those
+  could yield less than the yield to worst.
+
+The yield to worst is the lowest of the endings' yields. Its ending is the latest that this yield
+reprices within the tolerance, and the duration and convexity are that ending's at this yield. The
+price to worst is the lowest price, and its ending is the latest that's within the tolerance of it.
+
+An ending may have no yield, as when a distressed bond can be called tomorrow. It's then
+`:unsolved`, with the reason that `analyze` would give. If it's worth less at the worst yield than
+your price minus the tolerance, or no ending has a yield, the request fails with
+`:unsolved_ending(date, reason)` for the earliest such ending.
+
+The time grows with the endings times the coupons. A yield to worst takes about 5 ms for 120 of
+each, 4 seconds for 4,000 and a minute for 14,000.
 
 ## The coupon day
 The given coupon dates are `first_coupon`, if there is one, and `last_coupon`, or maturity if there's
@@ -100,7 +165,7 @@ These hold for any terms, and any calendar that gives the same answer each time 
 - If some day that the terms allow makes the issue date a regular coupon date, the first period is
   never short.
 - Leaving out `coupon_day` gives the same regular dates as giving the day that the rule picks, and
-  the same fault if the dates have one. That all four calls then answer alike is only tested.
+  the same fault if the dates have one. That all six requests then answer alike is only tested.
 - Each payment is on the business day that the roll calls for, or on its due date if the roll is
   `:unadjusted`.
 - Terms are refused if their dates contradict each other, the rate is negative or isn't finite, a
@@ -128,15 +193,36 @@ These hold for any terms, and any calendar that gives the same answer each time 
 - It's only tested that the formula never gives NaN, and falls as the yield rises. So it's also only
   tested that no other yield would fit a refused price that's above that limit.
 
-**Every call ends, and none panics,** as long as that's true of your calendar and memory holds out.
+**To worst.** These also take the price formula as it's written, including what a called bond pays.
+- Every ending that the rules allow is listed once, in date order and at its price, and no other is.
+  Each is paid on the business day that the roll calls for. The coupon schedule and the accrued
+  interest are those that `coupon_schedule` and `accrued` give.
+- Each ending's yield comes from `analyze`'s solver, and an ending without one has a reason that's
+  true in the same sense as above.
+- The yield to worst is the lowest of those yields, and the price to worst is the lowest price. Each
+  names the latest ending that's within the tolerance, and the duration and convexity are worked out
+  for that ending at that yield.
+- A request is refused if the calls or the notice period aren't valid. A refusal names a fault
+  that's really there, and for a faulty call, it's the first. `:unsolved_ending` is given just when
+  the rule above says, with the earliest such ending.
+- With no calls, the one ending has exactly the payments that `analyze` values, and a price to worst
+  is exactly `price_at_yield`'s. That the yield, duration and convexity are then exactly `analyze`'s
+  is only tested.
+- It's only tested that the price to worst at the yield to worst is your price, since that needs
+  prices to fall as the yield rises. It's also only tested that the other four requests ignore
+  calls.
 
-**Checked on every call:** a yield is returned only if `price_at_yield` takes it back to within the
-tolerance of your price. It's proved that no answer skips this check.
+**Every request ends, and none panics,** as long as that's true of your calendar and memory holds
+out.
+
+**Checked on every request:** a yield is returned only if `price_at_yield` takes it back to within
+the tolerance of your price, and an ending's yield only if the price to that ending does. It's
+proved that no answer skips this check.
 
 **Checked by the compiler:** the calendar is a `readonly` function, so a program whose lookups would
-change it doesn't build. test/readonly_calendar.sh tries such programs on each of the four calls.
+change it doesn't build. test/readonly_calendar.sh tries such programs on each of the six requests.
 
-**Only tested:** lengths of time in years, the amounts of coupons and accrued interest, the price
-formula, that duration and convexity are its derivatives and are finite, the defaults, and
-`is_weekday`. The tests use published examples, closed forms, a plain model on generated bonds and
-extreme yields, and a bond of 40,000 coupons.
+**Only tested:** lengths of time in years, the amounts of coupons and accrued interest, what a
+called bond pays, the price formula, that duration and convexity are its derivatives and are finite,
+the defaults, and `is_weekday`. The tests use published examples, closed forms, a plain model on
+generated bonds, calls and extreme yields, a bond of 40,000 coupons, and one of 4,000 endings.
