@@ -1,7 +1,11 @@
 # Notes
 
 ## Open questions about the spec
-None.
+- Under 30/360, what does the settlement day earn at a month's end, when interest accrues through it?
+  A calendar day there can count for 0 to 3 days. I took it to earn what the count gives it, so the
+  answer is the one that you get today by asking about the next day. In a period from January 15,
+  January 30 and 31 both have 16 days, and February 28 of a common year has 46. Always adding one day
+  would give 16, 17 and 44, and the eve of a coupon could have 178 or 181 days of 180.
 
 ## Rules that must always hold
 1. My bond's schedule only moves forward, has no gaps, and ends on its maturity date.
@@ -22,6 +26,8 @@ None.
     is my price, both within my tolerance.
 12. With no calls, the yield, price, duration and convexity to worst are exactly those to maturity.
 13. A call never changes the coupon dates, the day count, or the accrued interest that I pay.
+14. Accruing through the settlement day changes no coupon, no date, and nothing that my bond pays.
+15. Every request uses the same accrued interest, whether or not it runs through the settlement day.
 
 ## Other rules
 - Rolling moves only the payment, the last one included. Periods run between the unrolled dates, and
@@ -40,8 +46,13 @@ None.
 - If the day count leaves no time before the last payment, as on July 30 for a 30/360 bond that's due
   on July 31, every yield gives the same price. That price fails with `:any_yield_fits`, and others
   with `:no_yield`.
-- On a coupon date nothing has accrued, and that coupon is the seller's, even if it's paid later.
-  There is no ex-dividend period. Settlement needn't be on a business day.
+- On a coupon date nothing has accrued, or one day if interest accrues through the settlement day.
+  Either way that coupon is the seller's, even if it's paid later. There is no ex-dividend period.
+  Settlement needn't be on a business day.
+- When interest accrues through the settlement day, a period's first day is one day even where 30/360
+  would count none (January 30 to 31) or three (February 28 to March 1).
+- If that's also the period's last day, the whole coupon has accrued instead. So a 30/360 period from
+  January 30 to 31, which has no days, accrues none. One day would break rule 3.
 - `first_coupon` has to be on the cycle that's counted back from `last_coupon`, or from maturity if
   there's none. A date that's off the cycle is refused, and isn't taken to mean an odd last period.
 - A coupon is the rate times its period's length in years. So under actual/360 and actual/365,
