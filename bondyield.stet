@@ -117,8 +117,8 @@ pub fn coupon_schedule(terms: Terms, is_business_day: readonly fn(Date) -> Bool)
   periods_of(terms, is_business_day)
 }
 
-// Returns the interest that a buyer owes the seller at settlement. On a coupon date it's zero, and
-// that day's coupon is the seller's.
+// Returns the interest that a buyer owes the seller at settlement. On a coupon date it's zero, or
+// one day's if the terms accrue through the settlement day, and that day's coupon is the seller's.
 pub fn accrued(
   terms: Terms,
   settlement: Date,

@@ -31,12 +31,23 @@ pub fn accrual_in(periods: [Period], terms: Terms, settlement: Date) -> Accrual 
 
   proof regular_dates_are_on_cycle(terms, period.start)
   proof regular_dates_are_on_cycle(terms, period.end)
-  Accrual {
-    period,
-    days: terms.days(period.start, settlement),
-    days_in_period: terms.days(period.start, period.end),
-    interest: terms.interest(period.start, settlement),
+  (days, interest) = days_and_interest(period, terms, settlement)
+  Accrual { period, days, days_in_period: terms.days(period.start, period.end), interest }
+}
+
+fn days_and_interest(period: Period, terms: Terms, settlement: Date) -> (Int, F64) {
+  var until = settlement
+  if terms.accrues_through_settlement {
+    until = settlement.plus_days(1) else panic("the period ends after settlement")
+
+    // A period's first day is one day, though 30/360 counts none from the 30th to the 31st, and up
+    // to three from February 28. But if it's the last day too, it earns just the period's coupon.
+    if terms.day_count is :thirty_360 and settlement == period.start and until < period.end {
+      return (1, 100.0 * terms.coupon_rate * (1.0 / 360.0))
+    }
   }
+
+  (terms.days(period.start, until), terms.interest(period.start, until))
 }
 
 // `period` contains the date, and no other period in the schedule does.
@@ -48,17 +59,23 @@ pub spec fn is_only_period(period: Period, periods: [Period], date: Date) -> Boo
 }
 
 // The actual conventions count every day. Under 30/360 this leaves a period's inner days open, but
-// the count starts at zero, and regular coupon dates are whole 30-day months apart.
+// regular coupon dates are whole 30-day months apart. The count starts at zero, unless it includes
+// the settlement day. Then it starts at one, and is the whole period on the last day.
 pub spec fn counts_days(accrual: Accrual, terms: Terms, settlement: Date) -> Bool {
   Period { start, end, .. } = accrual.period
+  extra_days = if terms.accrues_through_settlement { 1 } else { 0 }
   if terms.day_count is :thirty_360 {
-    (if settlement == start { accrual.days == 0 })
+    (if settlement.day_number() + extra_days == end.day_number() {
+      accrual.days == accrual.days_in_period
+    } else {
+      if settlement == start { accrual.days == extra_days }
+    })
       and if terms.is_regular(start, terms.cycle().day)
           and terms.is_regular(end, terms.cycle().day) {
             accrual.days_in_period == 360 * (end.year - start.year) + 30 * (end.month - start.month)
           }
   } else {
-    accrual.days == settlement.day_number() - start.day_number()
+    accrual.days == settlement.day_number() - start.day_number() + extra_days
       and accrual.days_in_period == end.day_number() - start.day_number()
   }
 }

@@ -35,6 +35,8 @@ pub data Terms {
   calls: List<Call> = [],
   // A call can't take effect until this many calendar days after settlement.
   notice_days: Int = 30,
+  // Whether accrued interest includes the settlement day. This changes nothing that the bond pays.
+  accrues_through_settlement: Bool = false,
 }
 
 // The next few functions are the rules for a bond's dates, as claims state them. They share nothing
