@@ -32,6 +32,7 @@ data Recipe {
   regular_periods: RegularPeriods,
   odd_last_period: DaysInStub?,
   coupon: BasisPoints,
+  accrues_through_settlement: Bool,
   // Unless these are true, the terms leave out what the package should be able to infer.
   always_gives_first_coupon: Bool,
   always_gives_coupon_day: Bool,
@@ -103,6 +104,7 @@ fn Recipe.terms(self) -> Terms {
       none
     },
     roll: @roll,
+    accrues_through_settlement: @accrues_through_settlement,
   }
 }
 
@@ -244,6 +246,7 @@ const one_period_bond = Recipe {
   regular_periods: 0,
   odd_last_period: none,
   coupon: 500,
+  accrues_through_settlement: false,
   always_gives_first_coupon: false,
   always_gives_coupon_day: false,
 }
@@ -293,9 +296,26 @@ fn Trade.value(self, yield: F64) -> Value {
   @recipe.value(@recipe.payments(@current, @settlement), yield)
 }
 
-fn Trade.accrued_interest(self) -> F64 {
-  @recipe.interest(@recipe.dates()[@current - 1], @settlement)
+// The days and the interest that have accrued.
+fn Trade.accrual(self) -> (Int, F64) {
+  dates = @recipe.dates()
+  (start, end) = (dates[@current - 1], dates[@current])
+  if not @recipe.accrues_through_settlement {
+    return (@recipe.days(start, @settlement), @recipe.interest(start, @settlement))
+  }
+
+  if @settlement == shifted(end, -1) {
+    return (@recipe.days(start, end), @recipe.interest(start, end))
+  }
+
+  tomorrow = shifted(@settlement, 1)
+  days = if @settlement == start { 1 } else { @recipe.days(start, tomorrow) }
+  if @recipe.day_count is :thirty_360 { return (days, F64(@recipe.coupon * days) / 36_000.0) }
+
+  (days, @recipe.interest(start, @settlement) + @recipe.interest(@settlement, tomorrow))
 }
+
+fn Trade.accrued_interest(self) -> F64 { @accrual().1 }
 
 fn Trade.clean_price(self, yield: F64) -> F64 { @value(yield).price - @accrued_interest() }
 
@@ -312,7 +332,7 @@ fn expect_to_agree(trade: Trade, yield: F64) {
 
   dates = recipe.dates()
   analysis = bondyield.analyze(recipe.terms(), settlement, price, is_open)
-  expect analysis.accrued.days == recipe.days(dates[current - 1], settlement)
+  expect analysis.accrued.days == trade.accrual().0
   expect analysis.accrued.days_in_period == recipe.days(dates[current - 1], dates[current])
   expect agrees(analysis.accrued.interest, trade.accrued_interest())
   expect agrees(analysis.yield_to_maturity, yield)
@@ -331,10 +351,19 @@ test "accrual, price, yield, duration and convexity agree with the model" (
 test "a bond's last days agree with the model, including those that have no time left" {
   var with_no_time_left = 0
   day_count = each(DayCount.all)
+  accrues_through_settlement = each(false, true)
   for roll in Roll.all {
     for coupon_day in CouponDay.all {
       for first_month in 1..=12 {
-        recipe = Recipe { ..one_period_bond, day_count, roll, coupon_day, first_month }
+        recipe = Recipe {
+          ..one_period_bond,
+          day_count,
+          roll,
+          coupon_day,
+          first_month,
+          accrues_through_settlement,
+        }
+
         for days_left in 1..=4 {
           trade = Trade {
             recipe,
@@ -468,6 +497,35 @@ test "a buyer never pays more accrued interest than the coupon that they'll get"
   }
 }
 
+// Few generated trades settle at a month's end, where 30/360 skips days and adds them.
+test "on every day of a bond's life, the accrual agrees with the model, and never falls in a period" {
+  recipe = Recipe {
+    ..one_period_bond,
+    frequency: :quarterly,
+    day_count: each(DayCount.all),
+    coupon_day: each(CouponDay.all),
+    first_year: each(2027, 2028),
+    first_month: each(2, 3),
+    odd_first_period: 120,
+    regular_periods: 1,
+    accrues_through_settlement: true,
+  }
+
+  terms = recipe.terms()
+  for i, period in bondyield.coupon_schedule(terms, is_open) {
+    var so_far = 0.0
+    for settlement in period.start.through(shifted(period.end, -1)) {
+      owed = bondyield.accrued(terms, settlement, is_open)
+      (days, interest) = Trade { recipe, current: i + 1, settlement }.accrual()
+      expect owed.period == period and owed.days == days and agrees(owed.interest, interest)
+      expect owed.interest > 0.0 and owed.interest >= so_far
+      so_far = owed.interest
+    }
+
+    expect so_far == period.coupon
+  }
+}
+
 // Whatever is passed, there's no panic, and an answer is made of usable numbers.
 test "any terms at all get an answer or a refusal" (terms: Terms, settlement: Date, price: F64) {
   analysis = bondyield.analyze(terms, settlement, price, is_open) catch _ { return }
@@ -485,6 +543,7 @@ test "a bond of any era costs less at a higher yield, and its price gives its yi
   day_count: DayCount,
   coupon: BasisPoints,
   yield_pick: BasisPoints,
+  accrues_through_settlement: Bool,
 ) {
   settlement = issue.plus_days(Int(day_pick) % (Int(extra_days) + 1)) else return
   maturity = issue.plus_days(Int(extra_days) + 30) else return
@@ -495,6 +554,7 @@ test "a bond of any era costs less at a higher yield, and its price gives its yi
     frequency,
     day_count,
     roll: :unadjusted,
+    accrues_through_settlement,
   }
 
   yield = F64(yield_pick - 200) / 10_000.0
@@ -678,6 +738,7 @@ test "a call within days of both settlement and a coupon agrees with the model" 
     first_month: each(1, 2, 5),
     odd_first_period: 100,
     regular_periods: 1,
+    accrues_through_settlement: each(false, true),
   }
 
   coupon_date = recipe.regular_date(0)
@@ -755,4 +816,32 @@ test "the requests to maturity ignore any calls and any notice period" (
   terms = trade.recipe.terms()
   expect answers_to_maturity(Terms { ..terms, calls, notice_days }, trade.settlement)
     == answers_to_maturity(terms, trade.settlement)
+}
+
+test "accruing through settlement takes the extra interest off each price, and moves nothing else" (
+  recipe: CallableRecipe,
+) {
+  CallableTrade { trade, terms } = recipe.callable()
+  without = Terms { ..terms, accrues_through_settlement: false }
+  through = Terms { ..terms, accrues_through_settlement: true }
+  expect bondyield.coupon_schedule(through, is_open) == bondyield.coupon_schedule(without, is_open)
+
+  day = trade.settlement
+  usual = bondyield.accrued(without, day, is_open)
+  owed = bondyield.accrued(through, day, is_open)
+  expect owed.period == usual.period and owed.days_in_period == usual.days_in_period
+
+  extra = owed.interest - usual.interest
+  expect extra >= 0.0
+  expect agrees(
+    bondyield.price_at_yield(through, day, 0.07, is_open) + extra,
+    bondyield.price_at_yield(without, day, 0.07, is_open),
+  )
+
+  usual_prices = bondyield.price_to_worst(without, day, 0.07, is_open).endings
+  prices = bondyield.price_to_worst(through, day, 0.07, is_open).endings
+  expect prices.map(each => each.ending) == usual_prices.map(each => each.ending)
+  for i, each in prices {
+    expect agrees(each.clean_price + extra, usual_prices[i].clean_price)
+  }
 }
