@@ -9,7 +9,7 @@
 pub module
 
 import time { Date }
-import ./src/accrual { accrual_in, counts_days, is_only_period }
+import ./src/accrual { accrual_in, counts_days, is_only_period, keeps_earlier_days }
 import ./src/cycle
 import ./src/day_count
 import ./src/ending { at_maturity, endings_of, has_valid_calls, lists_endings, prevents_endings }
@@ -131,6 +131,7 @@ pub fn accrued(
 
   claim if succeeds { 0 <= result.days <= result.days_in_period }
   claim if succeeds { counts_days(result, terms, settlement) }
+  claim if succeeds { keeps_earlier_days(result, terms, settlement) }
   claim if fails problem {
     prevents_trade(problem, terms, settlement, is_business_day)
       and problem is not :invalid_redemption

@@ -23,6 +23,7 @@ pub fn accrual_in(periods: [Period], terms: Terms, settlement: Date) -> Accrual 
   claim if succeeds { is_only_period(result.period, periods, settlement) }
   claim if succeeds { 0 <= result.days <= result.days_in_period }
   claim if succeeds { counts_days(result, terms, settlement) }
+  claim if succeeds { keeps_earlier_days(result, terms, settlement) }
 
   proof chain_is_ordered(periods)
   proof chain_covers(periods, settlement)
@@ -77,6 +78,17 @@ pub spec fn counts_days(accrual: Accrual, terms: Terms, settlement: Date) -> Boo
   } else {
     accrual.days == settlement.day_number() - start.day_number() + extra_days
       and accrual.days_in_period == end.day_number() - start.day_number()
+  }
+}
+
+// Including the settlement day never costs the seller a day, and leaving it out adds nothing.
+pub spec fn keeps_earlier_days(accrual: Accrual, terms: Terms, settlement: Date) -> Bool {
+  start = accrual.period.start
+  if terms.accrues_through_settlement {
+    accrual.days >= terms.days(start, settlement)
+  } else {
+    accrual.days == terms.days(start, settlement)
+      and identical(accrual.interest, terms.interest(start, settlement))
   }
 }
 
