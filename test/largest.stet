@@ -33,17 +33,26 @@ fn par_call(year: time.Year, is_continuous: Bool) -> Call {
   Call { date: Date { year, month: 3, day: 31 }, price: 100.0, is_continuous }
 }
 
+fn check_longest(terms: Terms) {
+  if bondyield.coupon_schedule(terms, is_weekday).size != 40_000 { panic("a period is missing") }
+
+  price = bondyield.price_at_yield(terms, settlement, 0.06, is_weekday)
+  check_near(
+    "the yield",
+    bondyield.analyze(terms, settlement, price, is_weekday).yield_to_maturity,
+    0.06,
+  )
+}
+
 fn main() {
   for day_count in DayCount.all {
-    terms = longest_bond(day_count)
-    if bondyield.coupon_schedule(terms, is_weekday).size != 40_000 { panic("a period is missing") }
+    check_longest(longest_bond(day_count))
 
-    price = bondyield.price_at_yield(terms, settlement, 0.06, is_weekday)
-    check_near(
-      "the yield",
-      bondyield.analyze(terms, settlement, price, is_weekday).yield_to_maturity,
-      0.06,
-    )
+    through = Terms { ..longest_bond(day_count), accrues_through_settlement: true }
+    check_longest(through)
+    check_callable(Terms { ..through, calls: [par_call(1, false), par_call(9999, true)] }, 5)
+    owed = bondyield.accrued(through, Date { year: 9999, month: 12, day: 30 }, is_weekday)
+    check_near("the last day's accrued interest", owed.interest, owed.period.coupon)
   }
 
   // With equal periods and no rolling, it's as good as a perpetual bond, which has closed forms.
