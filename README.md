@@ -64,6 +64,31 @@ of clean prices that it could reach, and `reach.nearest` is the closest that it 
 | `roll` | `:following` (the default), `:modified_following`, `:preceding`, `:modified_preceding` or `:unadjusted` |
 | `calls` | Each has a `date`, a `price` and `is_continuous`. There are none by default |
 | `notice_days` | The calendar days of notice that a call needs. The default is 30 |
+| `accrues_through_settlement` | Whether accrued interest includes the settlement day. The default is false |
+
+## Accruing through the settlement day
+Accrued interest stops at the start of the settlement day, unless the terms say
+`accrues_through_settlement: true`. Then that day has accrued too, whether or not it's a business
+day. So one day has accrued on the issue date or a coupon date, and the whole coupon on the eve of a
+coupon date or of maturity.
+
+Here is the bond of the first example, with `is_weekday` as its calendar, settled on 2027-01-08:
+
+| `accrues_through_settlement` | `false` | `true` |
+|-|-|-|
+| Days accrued, of 181 | 54 | 55 |
+| Accrued interest | 0.671271 | 0.683702 |
+| Yield at a clean price of 98.5 | 0.046889 | 0.046872 |
+| Modified duration | 7.8161 | 7.8163 |
+| Convexity | 73.5649 | 73.5678 |
+| Clean price at a yield of 0.05 | 96.123120 | 96.110690 |
+
+Every request that reports accrued interest, or goes between a clean price and a yield, uses this
+accrual, including the two to worst. Nothing else moves: not the current period, the settlement
+dates that are accepted, the time to each payment, the endings, or anything that the bond pays.
+
+Under 30/360, a day at a month's end earns what the count gives it, which can be from none to three
+days. NOTES.md has the details.
 
 ## Callable bonds
 ```stet
@@ -176,8 +201,16 @@ These hold for any terms, and any calendar that gives the same answer each time 
 - If a bond has a schedule, each settlement date from issue to the day before maturity is in exactly
   one period, and that's the period that's reported. Any other date is refused.
 - Accrued days are never negative, and never more than the days in the period.
-- Under the three actual day counts, both of those are the calendar's days. Under 30/360, the count
-  starts at zero and a regular period has 30 days for each month. Its other counts are only tested.
+- Under the three actual day counts, both of those are the calendar's days, and the settlement day
+  is counted just when the terms say so.
+- Under 30/360, a regular period has 30 days for each month, and the count starts at zero. Through
+  the settlement day, it's the whole period on the last day, and otherwise starts at one. Its other
+  counts are only tested.
+- Accruing through the settlement day never gives fewer days. Without it, the days and the interest
+  are just what the day count gives up to settlement. It's only tested that it changes no coupon, no
+  date and nothing that the bond pays.
+- `analyze` and `yield_to_worst` report the very accrual that `accrued` gives. That the price formula
+  takes off that interest is only tested.
 
 **The yield.** These proofs take the price formula as it's written, and don't show that it's right.
 - `price_at_yield` only returns the formula's price, if that's finite and the yield is valid.
