@@ -180,70 +180,66 @@ Interest accrues between the unrolled coupon dates, and t runs to the rolled pay
 NOTES.md has the finer conventions.
 
 ## What's proved
-These hold for any terms, and any calendar that gives the same answer each time that it's asked.
+The proofs cover a bond's dates, its accrued days, and how a yield or an ending is chosen. They hold
+for any terms, and any calendar that gives the same answer each time that it's asked.
+
+**They don't show that any amount is right.** Coupons, interest, times in years, prices, duration
+and convexity come from formulas that are only tested. Below, a "price" is whatever the price
+formula gives. The last list has everything that's only tested.
 
 **The schedule**
 - It runs from the issue date to the maturity date with no gaps. Its period dates and its payment
   dates are both strictly increasing.
-- Its periods end on the bond's coupon dates, and none is missing. That includes the first coupon
-  and the day of the month, by the rule above, where the terms leave them to be inferred.
-- If some day that the terms allow makes the issue date a regular coupon date, the first period is
-  never short.
-- Leaving out `coupon_day` gives the same regular dates as giving the day that the rule picks, and
-  the same fault if the dates have one. That all six requests then answer alike is only tested.
+- Its periods end on the bond's coupon dates, and none is missing. If you leave out `first_coupon`
+  or `coupon_day`, the dates follow the rules above.
+- If some coupon day that the terms allow makes the issue date a regular coupon date, the first
+  period is never short.
+- Leaving out `coupon_day` gives the same coupon dates as giving the day that the rule picks.
 - Each payment is on the business day that the roll calls for, or on its due date if the roll is
   `:unadjusted`.
 - Terms are refused if their dates contradict each other, the rate is negative or isn't finite, a
   coupon has no business day to roll to, or two coupons wouldn't be paid in order. All others get a
   schedule, as long as the rate is at most 1e50. A refusal names a fault that the terms really have.
 
-**Accrual**
+**Accrued days**
 - If a bond has a schedule, each settlement date from issue to the day before maturity is in exactly
   one period, and that's the period that's reported. Any other date is refused.
 - Accrued days are never negative, and never more than the days in the period.
-- Under the three actual day counts, both of those are the calendar's days, and the settlement day
-  is counted just when the terms say so.
-- Under 30/360, a regular period has 30 days for each month, and the count starts at zero. Through
-  the settlement day, it's the whole period on the last day, and otherwise starts at one. Its other
-  counts are only tested.
-- Accruing through the settlement day never gives fewer days. Without it, the days and the interest
-  are just what the day count gives up to settlement. It's only tested that it changes no coupon, no
-  date and nothing that the bond pays.
-- `analyze` and `yield_to_worst` report the very accrual that `accrued` gives. That the price formula
-  takes off that interest is only tested.
+- Under actual/360, actual/365 and actual/actual, both numbers count every day that passes. The
+  settlement day is counted if, and only if, the terms say so.
+- Under 30/360, a regular period has 30 days for each month. On a period's first day, no days have
+  accrued. If you accrue through the settlement day, one has, and on its last day all of them have.
+  A period of a single day follows the rule for the last day.
+- Accruing through the settlement day never gives fewer days.
+- `analyze` and `yield_to_worst` report the same period, days and interest as `accrued`.
 
-**The yield.** These proofs take the price formula as it's written, and don't show that it's right.
-- `price_at_yield` only returns the formula's price, if that's finite and the yield is valid.
-- The solver ends on two neighboring floats whose prices are on either side of yours, or on the two
-  at the nearer end of the range if yours is outside it. It takes the one that's nearer in price.
-  Duration and convexity are worked out at that yield.
-- `:no_yield` means that this nearer yield misses your tolerance, or that your price is at or below
-  the limit that prices fall toward as the yield grows. Working out that limit is only tested. The
-  range that it reports is the prices at the highest and the lowest yield.
-- If a bond has a schedule and its rate is at most 1e50, `analyze` fails in only these other cases:
-  the settlement date, the redemption, the price or the tolerance isn't valid; or the range is a
-  single price, which yours matches.
-- It's only tested that the formula never gives NaN, and falls as the yield rises. So it's also only
-  tested that no other yield would fit a refused price that's above that limit.
+**The yield**
+- `price_at_yield` returns the formula's price. It refuses a yield that isn't valid, and a price
+  that isn't finite.
+- `analyze` narrows the yield to two neighboring floats whose prices are on either side of yours,
+  and takes the one that's nearer in price. If your price is out of reach, it uses the two at that
+  end of the range. Duration and convexity are worked out at the yield that it takes.
+- `:no_yield` means that this yield misses your tolerance, or that your price is at or below the
+  limit that prices fall toward as the yield grows. The range that it reports runs from the price at
+  the highest yield to the price at the lowest.
+- If a bond has a schedule and its rate is at most 1e50, `analyze` fails in only two other cases.
+  Either the settlement date, the redemption, the price or the tolerance isn't valid, or the range
+  is a single price, which yours matches (`:any_yield_fits`).
 
-**To worst.** These also take the price formula as it's written, including what a called bond pays.
-- Every ending that the rules allow is listed once, in date order and at its price, and no other is.
-  Each is paid on the business day that the roll calls for. The coupon schedule and the accrued
-  interest are those that `coupon_schedule` and `accrued` give.
-- Each ending's yield comes from `analyze`'s solver, and an ending without one has a reason that's
-  true in the same sense as above.
+**To worst**
+- Every ending under "Callable bonds" is listed once, in date order and with its call price or
+  redemption, and no other is. Each is paid on the day that the roll calls for.
+- The coupon schedule and the accrued interest are those that `coupon_schedule` and `accrued` give.
+- Each ending gets its yield, or its reason for having none, by the same rules as in `analyze`.
 - The yield to worst is the lowest of those yields, and the price to worst is the lowest price. Each
-  names the latest ending that's within the tolerance, and the duration and convexity are worked out
-  for that ending at that yield.
-- A request is refused if the calls or the notice period aren't valid. A refusal names a fault
-  that's really there, and for a faulty call, it's the first. `:unsolved_ending` is given just when
-  the rule above says, with the earliest such ending.
+  names the latest ending that's within the tolerance. Duration and convexity are worked out for
+  that ending, at the yield to worst.
+- Both requests refuse calls or a notice period that aren't valid. A refusal names a fault that's
+  really there, and of several faulty calls, it names the first.
+- `:unsolved_ending` is given exactly when "Callable bonds" says, and names the earliest such
+  ending.
 - With no calls, the one ending has exactly the payments that `analyze` values, and a price to worst
-  is exactly `price_at_yield`'s. That the yield, duration and convexity are then exactly `analyze`'s
-  is only tested.
-- It's only tested that the price to worst at the yield to worst is your price, since that needs
-  prices to fall as the yield rises. It's also only tested that the other four requests ignore
-  calls.
+  is exactly `price_at_yield`'s.
 
 **Every request ends, and none panics,** as long as that's true of your calendar and memory holds
 out.
@@ -255,7 +251,22 @@ proved that no answer skips this check.
 **Checked by the compiler:** the calendar is a `readonly` function, so a program whose lookups would
 change it doesn't build. test/readonly_calendar.sh tries such programs on each of the six requests.
 
-**Only tested:** lengths of time in years, the amounts of coupons and accrued interest, what a
-called bond pays, the price formula, that duration and convexity are its derivatives and are finite,
-the defaults, and `is_weekday`. The tests use published examples, closed forms, a plain model on
-generated bonds, calls and extreme yields, a bond of 40,000 coupons, and one of 4,000 endings.
+**Only tested**
+- The amounts of coupons and accrued interest, and what a called bond pays in all.
+- The time to each payment, and every 30/360 count that isn't given above.
+- The price formula, including the accrued interest that it takes off and the limit that it falls
+  toward.
+- That duration and convexity are the formula's derivatives, and are finite.
+- That a price is never NaN, and falls as the yield rises. Two promises rest on this, so they're
+  only tested too: no other yield would fit a refused price that's above the limit, and the price to
+  worst at the yield to worst is your price.
+- That leaving out `coupon_day` gives the same answer to all six requests as giving the day that the
+  rule picks.
+- That accruing through the settlement day changes no coupon, no date and nothing that the bond
+  pays.
+- That with no calls, the yield, duration and convexity to worst are exactly `analyze`'s, and that
+  the other four requests ignore calls.
+- The defaults, and `is_weekday`.
+
+The tests use published examples, closed forms, a plain model on generated bonds, calls and extreme
+yields, a bond of 40,000 coupons, and one of 4,000 endings.
