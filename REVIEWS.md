@@ -4,10 +4,13 @@
 Tried, from a separate program that adds the package:
 - 60,000 generated bonds against a model written from README.md and NOTES.md, with dates crowded
   around month ends, February, odd periods, holidays and calls. They covered every frequency, day
-  count and roll, with and without accrual through settlement. All six requests agreed with it. The
-  model adds up time as the package does, so it didn't find the bug below.
-- Prices made from a known yield, and solved back at tolerances of 1e-9 and 0. `analyze` solved all
-  that had time left, and the price to worst at the yield to worst was always the price.
+  count and roll, with and without accrual through settlement. Schedules, accruals, endings, prices
+  and `analyze`'s answers agreed with it. The model adds up time as the package does, so it didn't
+  find the bug below.
+- Prices made from a known yield, and solved back. `analyze` solved all that had time left, even at
+  a tolerance of 0. The price to worst at the yield to worst was always the price, within 1e-9. At a
+  tolerance of 0, `yield_to_worst` refused 32 more. The three that I read had a call that's paid
+  at once.
 - One argument changed at a time, ties, extreme prices, yields and notice periods, 10,800 daily
   calls (0.3 s), calendars that try to change themselves, and README.md's two examples.
 
