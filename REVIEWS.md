@@ -66,3 +66,81 @@ Each of these was seen. All but the second are as README.md or NOTES.md describe
    is NOTES.md's open question.
 8. **Two payments that roll to one day refuse the whole bond.** One with `last_coupon` on Saturday
    2028-01-15 that's due on Monday 2028-01-17 doesn't even get its accrued interest for 2026-06-01.
+
+## 2027-01-07, second review, at b00c8e8
+The code hasn't changed since the review above, so its bug is still there. Tried, where it didn't look:
+- Shipping a caller: `stet release` of new programs that add the package, with `is_weekday`, a set of
+  holidays, a port and the clock as their calendars.
+- The time to 3.7 million payments, read back from the prices of 6,000 zero-coupon bonds that have a
+  call on every day, and compared with a direct count from settlement. The three actual day counts
+  always agreed. 30/360 was off by up to three days either way, and sometimes ran backward (bug 2).
+- 4,000 actual/365 bonds, at prices from 1e-6 to 1e5 and from a day to 100 years before maturity,
+  against 60-digit arithmetic. The 3,263 that were solved repriced within 1e-9, and their duration
+  and convexity were right to 13 digits. The rest got a refusal, which I didn't check one by one.
+- 20,000 callable bonds, with tolerances from 0 to 50, and holidays of up to 15 days around
+  settlement. For all 19,338 that were solved, the price to worst at the yield to worst was the price.
+- Terms that state a date which could be left out, and calls that meet weekends or accrual through
+  settlement. Nothing panicked.
+
+### Bug 1: a program that adds the package and calls `yield_to_worst` can't be released
+1. Run `stet new app tool`, and delete its src/main.tests, src/rules.stet and test/run.sh.
+2. In app, run `stet add PATH/TO/THIS/FOLDER finance/bondyield`, as README.md says.
+3. Replace src/main.stet with README.md's example under "Callable bonds", and run `stet check --fix`.
+4. Run `stet release`.
+
+It should be released, since SPEC.md asks for a package that other programs import, and this is the
+package's own example. Instead it exits with 1 and builds nothing:
+
+    deps/finance.bondyield/src/ending.stet:199: not proved: it needs a `proved require` to give an
+    answer here, and that leads to `Terms.cycle`, which is ordinary code that may panic or never return
+    release: FAILED: the claim at deps/finance.bondyield/src/ending.stet:199 isn't proved.
+
+The caller's `stet prove` fails too, so its own gate would be red. `stet run` and `stet build` work.
+- One call of `yield_to_worst` is enough, with `is_weekday`, a set of holidays or a port.
+- It still fails with `--fresh --thorough`, after `stet prove deps` has passed, and with this
+  package's saved proofs copied in.
+- README.md's first example is released. So is a program that makes the four requests that ignore
+  calls, and one that only calls `price_to_worst`. That last one fails too, at src/accrual.stet:19 and
+  src/ending.stet:127 and 128, if its calendar reads the clock.
+- The package's own `stet release` passes, and so does a release of the same example from a folder
+  inside the package. It takes a separate project to see this.
+
+### Bug 2: 30/360 also miscounts the time to a payment when no odd period ends in February
+This widens the first review's bug, so a fix for that case alone would leave these. Both bonds have a
+coupon rate of 0, the default roll and `is_weekday`.
+
+**With only regular periods, a later payment is discounted less than an earlier one.** A quarterly
+bond is issued 2026-08-29 and due 2031-08-29, has one-date calls at 100 on 2027-05-31 and 2027-06-01,
+and settles on 2027-04-15. Both calls are on weekdays, and both are 46 days away by the US count.
+
+| | Right | The program |
+|-|-|-|
+| Price to May 31, at a yield of 0.05 | 99.367083 | 99.367083 |
+| Price to June 1, at a yield of 0.05 | 99.367083 | 99.380799, which is 45 days |
+| Yield to worst, at a price of 101 | -0.077119 | -0.078816 |
+
+**An odd period that ends on a 31st gains a day.** A semiannual bond is due 2027-06-30, and settles
+on 2026-11-10 at 97, which is 230 days before by the US count. Issued 2026-06-30, it yields 0.048248,
+which is right. Issued 2026-10-15, it yields 0.048037, for 231 days, though the buyer pays the same
+and gets the same on the same days. If the owner wants time added up period by period, this case can
+stand, but README.md says that it's counted from settlement.
+
+### For the owner to decide
+Each of these was seen, and follows the rules as they're written.
+1. **Giving the true `last_coupon` can move the other coupons, and cost a whole one.** A 6% semiannual
+   30/360 bond from 2026-10-15 to 2029-12-30 pays on the 30th, and has accrued 0 on 2027-12-30. Add
+   its real last coupon date, 2029-06-30, as a data feed would, and it pays on December 31 and has
+   accrued 3. Maturity still shows the 30th, so README.md's advice on when to give `coupon_day`
+   doesn't cover this. Should maturity settle the day when the issue date doesn't?
+2. **Near par, the worst ending depends on the day of the week.** Take a 5% semiannual 30/360 bond from
+   2024-06-01 to 2044-06-01, continuously callable at 100 from 2026-06-01, at 99.99. On 2027-06-09 and
+   2027-06-11 it yields 0.04993 to worst, with a duration of 2.3. On 2027-06-10 it yields 0.048420,
+   with a duration of 0.09. Notice then ends on a Saturday, and the wait until Monday earns nothing.
+   Should a continuous call's first ending be its first business day?
+3. **Accruing through settlement can take a par bond's duration from 11 years to a month.** The same
+   bond, with `roll: :unadjusted`, settles at 100 on its coupon date 2027-06-01. With it off, the worst
+   is maturity, at 0.050000 and a duration of 11.3619. With it on, the worst is 2027-07-01, at
+   0.048816 and 0.0813.
+4. **A clean price of zero or less gets a yield.** The bond of README.md's first example, with
+   `is_weekday`, yields 1,169% at 0 and 7,517% at -0.5. So a missing quote that's stored as 0 isn't
+   refused, unless nothing has accrued.
