@@ -28,6 +28,9 @@
 13. A call never changes the coupon dates, the day count, or the accrued interest that I pay.
 14. Accruing through the settlement day changes no coupon, no date, and nothing that my bond pays.
 15. Every request uses the same accrued interest, whether or not it runs through the settlement day.
+16. A program that adds the package can be released, whichever requests it makes and whatever its
+    calendar reads. So nothing here may have a `proved require`, which that program would have to
+    prove. State the condition in the claims instead, as `claim if … { … }`.
 
 ## Other rules
 - Rolling moves only the payment, the last one included. Periods run between the unrolled dates, and

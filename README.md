@@ -44,7 +44,8 @@ demo/main.stet is a longer example, with a long first period and a refused price
 | `price_to_worst(terms, settlement, yield, calendar, tolerance = 1e-9)` | The clean price to each ending, and the lowest |
 
 The calendar is a function that says whether a date is a business day. It decides weekends as well
-as holidays, and `is_weekday` is one that has no holidays.
+as holidays, and `is_weekday` is one that has no holidays. It may read a set of holidays, a port or
+the clock, and your program can be released whichever requests it makes.
 
 A request that can't be answered fails with a `Problem`, which prints as a sentence. If no yield
 gives the price, that's `:no_yield(reach)`, where `reach.lowest` and `reach.highest` are the range
@@ -267,6 +268,8 @@ change it doesn't build. test/readonly_calendar.sh tries such programs on each o
 - That with no calls, the yield, duration and convexity to worst are exactly `analyze`'s, and that
   the other four requests ignore calls.
 - The defaults, and `is_weekday`.
+- That a program which adds the package can be released. test/release_callers.sh releases programs
+  that make each request, and tries each kind of calendar.
 
 The tests use published examples, closed forms, a plain model on generated bonds, calls and extreme
 yields, a bond of 40,000 coupons, and one of 4,000 endings.

@@ -16,11 +16,12 @@ pub data Accrual {
 }
 
 pub fn accrual_in(periods: [Period], terms: Terms, settlement: Date) -> Accrual {
-  proved require is_schedule(periods, terms)
+  claim if is_schedule(periods, terms) {
+    succeeds == (terms.issue <= settlement < terms.maturity)
+      and if succeeds { is_only_period(result.period, periods, settlement) }
+  }
 
-  claim succeeds == (terms.issue <= settlement < terms.maturity)
   claim if fails problem { problem is :not_outstanding(date) and date == settlement }
-  claim if succeeds { is_only_period(result.period, periods, settlement) }
   claim if succeeds { 0 <= result.days <= result.days_in_period }
   claim if succeeds { counts_days(result, terms, settlement) }
   claim if succeeds { keeps_earlier_days(result, terms, settlement) }
@@ -93,17 +94,19 @@ pub spec fn keeps_earlier_days(accrual: Accrual, terms: Terms, settlement: Date)
 }
 
 pub proof fn chain_is_ordered(periods: [Period]) {
-  require is_chain(periods)
-  claim every j in 0..periods.size {
-    every i in 0..j { periods[i].end <= periods[j].start }
+  claim if is_chain(periods) {
+    every j in 0..periods.size {
+      every i in 0..j { periods[i].end <= periods[j].start }
+    }
   }
 
   if periods.size > 1 { chain_is_ordered(periods[..periods.size - 1]) }
 }
 
 pub proof fn chain_covers(periods: [Period], date: Date) {
-  require periods.size > 0, is_chain(periods)
-  claim if periods[0].start <= date < periods[periods.size - 1].end {
+  claim if periods.size > 0
+      and is_chain(periods)
+      and periods[0].start <= date < periods[periods.size - 1].end {
     any period in periods { period.contains(date) }
   }
 

@@ -4,7 +4,7 @@ import time { Date }
 import ./accrual { chain_covers, chain_is_ordered }
 import ./problem { Problem }
 import ./roll { is_rolled, rolled }
-import ./schedule { Period, ends_on_coupon_dates, is_schedule }
+import ./schedule { Period, is_coupon_schedule }
 import ./terms { Call, Terms }
 
 // A way for the bond to end. The amounts are per 100 of face value.
@@ -124,13 +124,9 @@ pub fn endings_of(
   settlement: Date,
   is_business_day: readonly fn(Date) -> Bool,
 ) -> List<Ending> {
-  proved require is_schedule(periods, terms), ends_on_coupon_dates(periods, terms)
-  proved require every period in periods {
-    is_rolled(period.payment_date, period.end, terms.roll, is_business_day)
-  }
-
-  claim if succeeds {
-    has_valid_calls(terms) and lists_endings(result, terms, settlement)
+  claim if succeeds { has_valid_calls(terms) }
+  claim if succeeds and is_coupon_schedule(periods, terms) {
+    lists_endings(result, terms, settlement)
   }
 
   claim if succeeds {
@@ -138,13 +134,15 @@ pub fn endings_of(
   }
 
   claim if succeeds and terms.calls.is_empty() { result.size == 1 }
-  claim if succeeds {
+  claim if succeeds and is_coupon_schedule(periods, terms) and every period in periods {
+    is_rolled(period.payment_date, period.end, terms.roll, is_business_day)
+  } {
     every ending in result {
       is_rolled(ending.payment_date, ending.date, terms.roll, is_business_day)
     }
   }
 
-  claim if fails problem {
+  claim if fails problem and is_coupon_schedule(periods, terms) {
     prevents_endings(problem, terms, settlement, is_business_day)
   }
 
@@ -195,36 +193,39 @@ fn check_calls(terms: Terms) {
   }
 }
 
-fn early_repayments(terms: Terms, periods: [Period], settlement: Date) -> List<Repayment> {
-  proved require has_valid_calls(terms),
-    is_schedule(periods, terms),
-    ends_on_coupon_dates(periods, terms)
-
-  claim every k in 1..result.size { result[k - 1].date < result[k].date }
-  claim every each in result { terms.issue < each.date < terms.maturity }
-  claim every each in result { is_call_ending(terms, settlement, each.date, each.price) }
-  claim every i in 0..terms.calls.size {
-    every date: Date {
-      if gives_ending(terms, i, settlement, date) {
-        any each in result { each.date == date }
-      }
-    }
-  }
-
-  var repayments = List<Repayment>()
-  for i, call in terms.calls {
-    invariant every k in 1..repayments.size { repayments[k - 1].date < repayments[k].date }
-    invariant every each in repayments {
-      terms.issue < each.date < (terms.calls.get(i)?.date else terms.maturity)
-    }
-
-    invariant every j in 0..i {
+// These are the endings that the calls before number `end` give, once each and in date order.
+spec fn lists_repayments(
+  repayments: [Repayment],
+  terms: Terms,
+  settlement: Date,
+  end: Int,
+) -> Bool {
+  (every k in 1..repayments.size { repayments[k - 1].date < repayments[k].date })
+    and (every each in repayments {
+      terms.issue < each.date < (terms.calls.get(end)?.date else terms.maturity)
+        and is_call_ending(terms, settlement, each.date, each.price)
+    })
+    and every i in 0..end {
       every date: Date {
-        if gives_ending(terms, j, settlement, date) {
+        if gives_ending(terms, i, settlement, date) {
           any each in repayments { each.date == date }
         }
       }
     }
+}
+
+fn early_repayments(terms: Terms, periods: [Period], settlement: Date) -> List<Repayment> {
+  spec is_valid = has_valid_calls(terms) and is_coupon_schedule(periods, terms)
+
+  claim if is_valid {
+    lists_repayments(result, terms, settlement, terms.calls.size)
+  }
+
+  claim if terms.calls.is_empty() { result.is_empty() }
+
+  var repayments = List<Repayment>()
+  for i, call in terms.calls {
+    invariant if is_valid { lists_repayments(repayments, terms, settlement, i) }
 
     repayments.extend(dates_of_call(terms, i, periods, settlement)
       .map(date => Repayment { date, price: call.price }))
@@ -235,14 +236,13 @@ fn early_repayments(terms: Terms, periods: [Period], settlement: Date) -> List<R
 
 // Returns the dates on which call number `i` gives an ending.
 fn dates_of_call(terms: Terms, i: Int, periods: [Period], settlement: Date) -> List<Date> {
-  proved require 0 <= i < terms.calls.size,
-    is_schedule(periods, terms),
-    ends_on_coupon_dates(periods, terms)
+  require 0 <= i < terms.calls.size
 
-  claim every k in 1..result.size { result[k - 1] < result[k] }
-  claim every date in result { gives_ending(terms, i, settlement, date) }
-  claim every date: Date {
-    if gives_ending(terms, i, settlement, date) { result.has(date) }
+  spec is_valid = is_coupon_schedule(periods, terms)
+
+  claim if is_valid {
+    (every k in 1..result.size { result[k - 1] < result[k] })
+      and every date: Date { result.has(date) == gives_ending(terms, i, settlement, date) }
   }
 
   // Even with no notice, a call has to come after settlement.
@@ -266,8 +266,14 @@ fn dates_of_call(terms: Terms, i: Int, periods: [Period], settlement: Date) -> L
   var dates: List<Date> = [first]
   for at, period in periods {
     invariant dates.size > 0 and dates[0] == first
-    invariant every date in dates { date == first or (at > 0 and date <= periods[at - 1].end) }
-    invariant every date in dates { gives_ending(terms, i, settlement, date) }
+    invariant if is_valid {
+      every date in dates { date == first or (at > 0 and date <= periods[at - 1].end) }
+    }
+
+    invariant if is_valid {
+      every date in dates { gives_ending(terms, i, settlement, date) }
+    }
+
     invariant every j in 0..at {
       if first < periods[j].end < closes { dates.has(periods[j].end) }
     }

@@ -37,6 +37,11 @@ pub spec fn ends_on_coupon_dates(periods: [Period], terms: Terms) -> Bool {
   }
 }
 
+// What the claims about endings need to know of the periods.
+pub spec fn is_coupon_schedule(periods: [Period], terms: Terms) -> Bool {
+  is_schedule(periods, terms) and ends_on_coupon_dates(periods, terms)
+}
+
 // Whether `problem` is a true reason for these terms to have no schedule.
 pub spec fn prevents_schedule(
   problem: Problem,
