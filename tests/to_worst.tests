@@ -53,6 +53,67 @@ test "a bond that's callable now can be worst on the day that the notice runs ou
   expect yields(found)[1] == "0.039575"
 }
 
+fn dates_of(found: YieldToWorst) -> List<Text> { found.endings.map(each => "{each.ending.date}") }
+
+fn rising_zero() -> Terms {
+  Terms {
+    ..bond("2024-03-15", "2034-03-15"),
+    coupon_rate: 0.0,
+    day_count: :thirty_360,
+    calls: [
+      call_from("2027-03-15", 70.0),
+      call_from("2028-03-15", 75.0),
+      call_from("2029-03-15", 100.0),
+    ],
+  }
+}
+
+test "with call prices that step up, the worst can be the last day before a step" {
+  found = bought(rising_zero(), "2027-01-08", 66.0)
+  expect found.endings.size == 17 and not dates_of(found).has("2034-03-14")
+  expect found.endings[..7].map(each => "{each.ending.date} {each.ending.price}") == [
+    "2027-03-15 70", "2027-09-15 70", "2028-03-14 70", "2028-03-15 75", "2028-09-15 75",
+    "2029-03-14 75", "2029-03-15 100",
+  ]
+  expect yields(found)[2] == "0.050348" and yields(found)[5] == "0.059415"
+  expect worst_of(found) == "2028-03-14 0.050348"
+    and found.modified_duration.to_fixed(4) == "1.1543"
+
+  priced = price_to_worst(rising_zero(), on("2027-01-08"), 0.05, is_weekday)
+  expect priced.clean_price.to_fixed(6) == "66.026492" and priced.worst.date == on("2028-03-14")
+}
+
+test "a call's last day needs notice too, and is listed once if it's also the first" {
+  expect dates_of(bought(rising_zero(), "2028-02-13", 66.0))[..2] == ["2028-03-14", "2028-03-15"]
+  expect dates_of(bought(rising_zero(), "2028-02-14", 66.0))[0] == "2028-03-15"
+}
+
+fn redeemed_above_par() -> Terms {
+  Terms {
+    ..bond("2026-06-15", "2029-06-15"),
+    coupon_rate: 0.04,
+    redemption: 105.0,
+    calls: [call_from("2028-06-15", 100.0)],
+  }
+}
+
+test "if the redemption is above the last call's price, the eve of maturity is an ending" {
+  found = bought(redeemed_above_par(), "2027-01-08", 98.0)
+  expect dates_of(found) == ["2028-06-15", "2028-12-15", "2029-06-14", "2029-06-15"]
+  expect worst_of(found) == "2029-06-14 0.048812" and found.worst.interest.to_fixed(6) == "1.989011"
+}
+
+test "a call's last day is listed once if it's also a coupon date" {
+  terms = Terms {
+    ..redeemed_above_par(),
+    calls: [call_from("2028-06-15", 100.0), call_on("2028-12-16", 105.0)],
+  }
+
+  found = bought(terms, "2027-01-08", 98.0)
+  expect dates_of(found) == ["2028-06-15", "2028-12-15", "2028-12-16", "2029-06-15"]
+  expect worst_of(found) == "2028-12-15 0.050974"
+}
+
 test "a call for one date counts with exactly 30 days' notice, and not with 29" {
   terms = Terms {
     ..step_callable(),
