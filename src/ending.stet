@@ -68,12 +68,24 @@ spec fn can_take_effect(terms: Terms, i: Int, settlement: Date, date: Date) -> B
     }
 }
 
-// A call gives an ending on the first day that it could take effect, and on each such coupon date.
+// Whether the price that follows call number `i` is higher than its own.
+spec fn price_rises_after(terms: Terms, i: Int) -> Bool {
+  terms.calls.get(i) is some(call)
+    and call.price
+      < if terms.calls.get(i + 1) is some(next) { next.price } else { terms.redemption }
+}
+
+// Of the days that a call could take effect, it gives an ending on the first, on each coupon date,
+// and on the last if the price then rises.
 spec fn gives_ending(terms: Terms, i: Int, settlement: Date, date: Date) -> Bool {
   can_take_effect(terms, i, settlement, date)
-    and (terms.is_coupon_date(date) or every day: Date {
-      if can_take_effect(terms, i, settlement, day) { date <= day }
-    })
+    and (terms.is_coupon_date(date)
+      or (every day: Date {
+        if can_take_effect(terms, i, settlement, day) { date <= day }
+      })
+      or (price_rises_after(terms, i) and every day: Date {
+        if can_take_effect(terms, i, settlement, day) { day <= date }
+      }))
 }
 
 spec fn is_call_ending(terms: Terms, settlement: Date, date: Date, price: F64) -> Bool {

@@ -613,7 +613,15 @@ fn CallableTrade.repayments(self) -> List<Repayment> {
     call = @terms.calls.last_where(each => each.date <= date) else continue
     if not call.is_continuous and date != call.date { continue }
 
-    if not used.has(call.date) or dates.has(date) {
+    tomorrow = shifted(date, 1)
+    new_price = if tomorrow == @terms.maturity {
+      @terms.redemption
+    } else {
+      @terms.calls.first_where(each => each.date == tomorrow)?.price
+    }
+
+    rises_tomorrow = new_price is some(price) and price > call.price
+    if not used.has(call.date) or dates.has(date) or rises_tomorrow {
       repayments.push(Repayment { date, price: call.price })
     }
 
@@ -772,6 +780,53 @@ test "at any price, no ending is worth less at the yield to worst than the buyer
     yield = each.outcome.yield() else continue
     repriced = bondyield.price_to_worst(terms, trade.settlement, yield, is_open).endings[i]
     expect found.yield <= yield and (repriced.clean_price - price).abs() <= 1e-9
+  }
+}
+
+// Every day that the bond could be repaid on, whether or not it's an ending.
+fn CallableTrade.possible_repayments(self) -> List<Repayment> {
+  var repayments = List<Repayment>()
+  for waited, date in @trade.settlement.through(shifted(@terms.maturity, -1)) {
+    call = @terms.calls.last_where(each => each.date <= date) else continue
+    if waited > 0 and waited >= @terms.notice_days and (call.is_continuous or date == call.date) {
+      repayments.push(Repayment { date, price: call.price })
+    }
+  }
+
+  repayments.push(Repayment { date: @terms.maturity, price: @terms.redemption })
+  repayments
+}
+
+// This doesn't ask which days are endings. It values a twin that can only be called on that day.
+test "an issuer who calls on the last day before the price rises can't beat the worst" (
+  recipe: CallableRecipe,
+  redemption: CallPrice,
+  yield_pick: BasisPoints,
+) {
+  CallableTrade { trade, terms: at_par } = recipe.callable()
+  terms = Terms { ..at_par, redemption: F64(redemption) }
+  day = trade.settlement
+  yield = F64(yield_pick - 200) / 10_000.0
+  price = bondyield.price_to_worst(terms, day, yield, is_open).clean_price
+
+  possible = CallableTrade { trade, terms }.possible_repayments()
+  for i in 1..possible.size {
+    last = possible[i - 1]
+    if possible[i].price <= last.price { continue }
+
+    twin = Terms {
+      ..terms,
+      calls: [Call { date: last.date, price: last.price, is_continuous: false }],
+    }
+
+    expect price <= bondyield.price_to_worst(twin, day, yield, is_open).clean_price
+
+    // An ending that has no time left has no yield, and can fail the request.
+    found = bondyield.yield_to_worst(terms, day, price, is_open) catch :unsolved_ending(_, _) {
+      continue
+    }
+
+    expect found.yield <= bondyield.yield_to_worst(twin, day, price, is_open).yield
   }
 }
 
