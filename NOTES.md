@@ -31,6 +31,8 @@
 16. A program that adds the package can be released, whichever requests it makes and whatever its
     calendar reads. So nothing here may have a `proved require`, which that program would have to
     prove. State the condition in the claims instead, as `claim if … { … }`.
+17. My yield to worst is never above the yield to the last day on which I can be called before the
+    price rises.
 
 ## Other rules
 - Rolling moves only the payment, the last one included. Periods run between the unrolled dates, and

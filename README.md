@@ -136,8 +136,11 @@ usual up to and including that date.
 - A call that isn't continuous gives an ending on its date.
 - A continuous call is open from its date until the day before the next call's date, or before
   maturity if it's the last. It gives an ending on the first day that it can take effect, and on
-  each later coupon date while it's open. **Its other days aren't tried,** so a call on one of those
-  could yield less than the yield to worst.
+  each later coupon date while it's open.
+- It also gives one on its last open day, if it can take effect then and the price that follows is
+  higher. That's the next call's price, whatever its kind, or the redemption if there's none.
+- **A continuous call's other days aren't tried,** so a call on one of those could yield less than
+  the yield to worst.
 
 The yield to worst is the lowest of the endings' yields. Its ending is the latest that this yield
 reprices within the tolerance, and the duration and convexity are that ending's at this yield. The

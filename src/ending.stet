@@ -293,5 +293,11 @@ fn dates_of_call(terms: Terms, i: Int, periods: [Period], settlement: Date) -> L
     if first < period.end < closes { dates.push(period.end) }
   }
 
+  // An issuer who's about to have to pay more may wait until the last day.
+  if call.price < (terms.calls.get(i + 1)?.price else terms.redemption) {
+    last = closes.plus_days(-1) else panic("the call is open before it closes")
+    if last > dates[dates.size - 1] { dates.push(last) }
+  }
+
   dates
 }
