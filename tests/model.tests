@@ -165,6 +165,23 @@ fn Recipe.years(self, from: Date, to: Date) -> F64 {
 
 fn Recipe.interest(self, from: Date, to: Date) -> F64 { F64(@coupon) / 100.0 * @years(from, to) }
 
+// The days of all the periods before the one that a date falls in, and then those from its start.
+fn Recipe.place(self, date: Date) -> Int {
+  dates = if @coupon == 0 { @regular_dates() } else { @dates() }
+  starts = dates.filter(each => each <= date)
+  var days = @days(starts[starts.size - 1], date)
+  for i in 1..starts.size { days += @days(starts[i - 1], starts[i]) }
+  days
+}
+
+fn Recipe.years_to_payment(self, settlement: Date, due: Date) -> F64 {
+  paid = @paid_on(due)
+  if paid <= settlement { return 0.0 }
+  if @day_count is not :thirty_360 { return @years(settlement, paid) }
+
+  F64(@place(paid) - @place(settlement)) / 360.0
+}
+
 data Payment { amount: F64, years: F64 }
 
 // What a buyer is paid, for a settlement in the period that ends on date number `current`.
@@ -172,15 +189,10 @@ fn Recipe.payments(self, current: Int, settlement: Date) -> List<Payment> {
   dates = @dates()
   var payments = List<Payment>()
   for i in current..dates.size {
-    paid = @paid_on(dates[i])
-    var years = @years(dates[i - 1], paid) - @years(dates[current - 1], settlement)
-    for earlier in current..i { years += @years(dates[earlier - 1], dates[earlier]) }
-    if paid <= settlement { years = 0.0 }
-
     amount = @interest(dates[i - 1], dates[i]) + if i == dates.size - 1 { 100.0 } else { 0.0 }
     if amount == 0.0 { continue }  // An extreme yield would make this zero times infinity.
 
-    payments.push(Payment { amount, years })
+    payments.push(Payment { amount, years: @years_to_payment(settlement, dates[i]) })
   }
 
   payments
@@ -641,20 +653,6 @@ fn Trade.unfinished_interest(self, date: Date) -> F64 {
   @recipe.interest(@dates_until(date).last() else panic("it's after issue"), date)
 }
 
-// The time to what's paid for a period, if it's the last of `dates` that ends it.
-fn Trade.years_to_payment(self, dates: [Date]) -> F64 {
-  last = dates.size - 1
-  paid = @recipe.paid_on(dates[last])
-  if paid <= @settlement { return 0.0 }
-  if last > @current and paid == @recipe.paid_on(dates[last - 1]) {
-    return @years_to_payment(dates[..last])
-  }
-
-  var years = @recipe.years(dates[last - 1], paid) - @recipe.years(dates[@current - 1], @settlement)
-  for earlier in @current..last { years += @recipe.years(dates[earlier - 1], dates[earlier]) }
-  years
-}
-
 fn Trade.value_to(self, repayment: Repayment, yield: F64) -> Value {
   var dates = @dates_until(repayment.date)
   dates.push_unique(repayment.date)
@@ -664,7 +662,7 @@ fn Trade.value_to(self, repayment: Repayment, yield: F64) -> Value {
     amount = @recipe.interest(dates[i - 1], dates[i])
       + if i == dates.size - 1 { repayment.price } else { 0.0 }
     if amount > 0.0 {
-      payments.push(Payment { amount, years: @years_to_payment(dates[..i + 1]) })
+      payments.push(Payment { amount, years: @recipe.years_to_payment(@settlement, dates[i]) })
     }
   }
 
@@ -899,4 +897,88 @@ test "accruing through settlement takes the extra interest off each price, and m
   for i, each in prices {
     expect agrees(each.clean_price + extra, usual_prices[i].clean_price)
   }
+}
+
+// These terms can be called at 100 on each day after settlement. Their coupon is too small
+// to show in a price, so at a given yield, the price to an ending only depends on the time to it.
+fn Trade.with_daily_calls(self) -> Terms {
+  terms = @recipe.terms()
+  days = @settlement.through(terms.maturity).filter(day => @settlement < day < terms.maturity)
+  Terms {
+    ..terms,
+    coupon_rate: terms.coupon_rate * 1e-30,
+    calls: days.map(date => Call { date, price: 100.0, is_continuous: false }),
+    notice_days: 0,
+  }
+}
+
+fn prices_to_endings(terms: Terms, settlement: Date) -> List<F64> {
+  bondyield.price_to_worst(terms, settlement, 0.05, is_open).endings.map(each => each.clean_price)
+}
+
+// Few generated bonds have a period that ends where 30/360 skips days or adds them. These do, and
+// their odd periods start and end near such days too.
+fn each_month_end_trade() -> Trade {
+  recipe = Recipe {
+    ..one_period_bond,
+    frequency: :quarterly,
+    coupon: each(0, 500),
+    roll: each(Roll.following, :preceding, :unadjusted),
+    coupon_day: each(CouponDay.all),
+    first_year: each(2027, 2028),
+    first_month: each(2, 8, 11),
+    odd_first_period: 28,
+    regular_periods: 1,
+    odd_last_period: 92,
+  }
+
+  Trade { recipe, current: 1, settlement: shifted(recipe.regular_date(0), -4) }
+}
+
+test "under 30/360, the time to each day near a month's end agrees with the model" {
+  trade = each_month_end_trade()
+  priced = bondyield.price_to_worst(trade.with_daily_calls(), trade.settlement, 0.05, is_open)
+  for each in priced.endings {
+    if 2 < each.ending.date.day < 27 { continue }
+
+    years = trade.recipe.years_to_payment(trade.settlement, each.ending.date)
+    expect agrees(each.clean_price, 100.0 / 1.0125.pow(4.0 * years))
+  }
+}
+
+// The rest of these tests don't use the model's times.
+fn Trade.expect_time_to_move_forward(self) {
+  prices = prices_to_endings(@with_daily_calls(), @settlement)
+  for i in 1..prices.size { expect prices[i] <= prices[i - 1] }
+}
+
+test "a later payment is never less time away than an earlier one" (recipe: TradeRecipe) {
+  recipe.trade().expect_time_to_move_forward()
+}
+
+test "time moves forward across month ends" { each_month_end_trade().expect_time_to_move_forward() }
+
+// The twin has the same coupon cycle, and only regular periods, from before issue to past maturity.
+fn Trade.expect_odd_periods_not_to_matter(self) {
+  terms = Terms { ..@with_daily_calls(), coupon_rate: 0.0 }
+  twin = Terms {
+    ..terms,
+    issue: @recipe.regular_date(-8),
+    maturity: @recipe.regular_date(20),
+    first_coupon: none,
+    last_coupon: none,
+    coupon_day: @recipe.coupon_day.day,
+    calls: terms.calls + [Call { date: terms.maturity, price: 100.0, is_continuous: false }],
+  }
+
+  twin_prices = prices_to_endings(twin, @settlement)
+  for i, price in prices_to_endings(terms, @settlement) { expect price == twin_prices[i] }
+}
+
+test "a zero-coupon bond's odd periods don't change the time to any payment" (recipe: TradeRecipe) {
+  recipe.trade().expect_odd_periods_not_to_matter()
+}
+
+test "nor do those that end near a month's end" {
+  each_month_end_trade().expect_odd_periods_not_to_matter()
 }
