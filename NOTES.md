@@ -33,6 +33,8 @@
     prove. State the condition in the claims instead, as `claim if … { … }`.
 17. My yield to worst is never above the yield to the last day on which I can be called before the
     price rises.
+18. A later payment is never less time away than an earlier one.
+19. A zero-coupon bond's time to a payment depends on its coupon cycle, never on its odd periods.
 
 ## Other rules
 - Rolling moves only the payment, the last one included. Periods run between the unrolled dates, and

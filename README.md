@@ -183,6 +183,18 @@ Interest accrues between the unrolled coupon dates, and t runs to the rolled pay
 ("street") yields ignore weekends and holidays, so use `roll: :unadjusted` to compare with them.
 NOTES.md has the finer conventions.
 
+Under 30/360, counts don't add up across a month's end, so time is measured between **places**:
+- A date's place is the days of all the periods before the one that it falls in, plus the days from
+  that period's start, counted as accrued days are without the settlement day. From maturity on, the
+  count starts at maturity.
+- The time to a payment is the place of its rolled date, less the place of settlement. It's zero if
+  the payment is rolled back to settlement or before.
+- A bond with a coupon uses its own periods.
+- A zero-coupon bond uses the regular periods of its coupon cycle, carried on before issue and past
+  maturity. Its schedule and accrued days still use its own periods.
+
+So March 31 to July 15 is 104 days in a period from January 15.
+
 ## What's proved
 The proofs cover a bond's dates, its accrued days, and how a yield or an ending is chosen. They hold
 for any terms, and any calendar that gives the same answer each time that it's asked.

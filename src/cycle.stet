@@ -77,7 +77,7 @@ fn Cycle.share_elapsed(self, date: Date) -> F64 {
   F64(elapsed) / F64(length)
 }
 
-fn days_in(month: Int) -> Int {
+internal fn days_in(month: Int) -> Int {
   time.days_in_month(month.floor_div(12), month.floor_mod(12) + 1)
 }
 

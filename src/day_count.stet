@@ -1,7 +1,7 @@
 // How each convention measures the time between two dates.
 
 import time { Date }
-import ./cycle { Cycle, is_month_end, month_number }
+import ./cycle { Cycle, days_in, is_month_end, month_number }
 
 // `thirty_360` is the US rule, and `actual_actual` is the ICMA rule, which US Treasuries use.
 pub type DayCount = thirty_360 | actual_360 | actual_365 | actual_actual
@@ -36,6 +36,16 @@ fn days_30_360(cycle: Cycle, from: Date, to: Date) -> Int {
   to_is_30th = (from_february and is_february_end(to)) or (from_day == 30 and to.day == 31)
   to_day = if to_is_30th { 30 } else { to.day }
   whole_months + to_day - from_day
+}
+
+// Counts 30/360 days up to a date through the cycle's regular periods, from a fixed start. This
+// doesn't use a Date for the start of the date's period, since that may be before the year 0.
+internal fn regular_place(cycle: Cycle, date: Date) -> Int {
+  whole_months = 30 * month_number(date)
+  if cycle.has(date) { return whole_months }
+  if cycle.day >= 30 { return whole_months + min(date.day, 30) - 30 }
+
+  whole_months + date.day - min(cycle.day, days_in(cycle.latest_month(date)))
 }
 
 fn is_february_end(date: Date) -> Bool { date.month == 2 and is_month_end(date) }

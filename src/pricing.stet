@@ -6,6 +6,7 @@ import ./accrual { Accrual }
 import ./ending { Ending }
 import ./schedule { Period }
 import ./terms { Terms }
+import ./timing { years_to_payment }
 
 // `years` is the time from settlement to the payment, by the bond's day count.
 data CashFlow { amount: F64, years: F64 }
@@ -25,9 +26,6 @@ pub fn Holding.new(
   accrued: Accrual,
   ending: Ending,
 ) -> Holding {
-  // Time is added up period by period, since 30/360 counts don't add up across a month's end.
-  var years_to_start = -terms.years(accrued.period.start, settlement)
-  var paid_up_to = settlement, years = 0.0
   var flows = List<CashFlow>()
   for period in periods {
     if period.end <= settlement { continue }
@@ -38,13 +36,7 @@ pub fn Holding.new(
       (period.coupon, period.payment_date)
     }
 
-    // No time passes in two cases. A coupon can be rolled back to before settlement, and the buyer
-    // has paid for it in accrued interest, so it's owed to them at once. And a call can be rolled
-    // to the same day as the coupon before it.
-    if payment_date > paid_up_to {
-      years = years_to_start + terms.years(period.start, payment_date)
-      paid_up_to = payment_date
-    }
+    years = years_to_payment(terms, periods, settlement, payment_date)
 
     // An empty payment is left out, since zero times an overflowed discount factor would be NaN.
     if interest > 0.0 { flows.push(CashFlow { amount: interest, years }) }
@@ -52,8 +44,6 @@ pub fn Holding.new(
       flows.push(CashFlow { amount: ending.price, years })
       break
     }
-
-    years_to_start += terms.years(period.start, period.end)
   }
 
   Holding { accrued, flows, periods_per_year: F64(terms.frequency.per_year) }

@@ -120,7 +120,7 @@ internal spec fn Terms.is_coupon_date(self, date: Date) -> Bool {
 }
 
 // Regular coupon dates are counted back from this one.
-fn Terms.last_regular_date(self) -> Date { @last_coupon else @maturity }
+internal fn Terms.last_regular_date(self) -> Date { @last_coupon else @maturity }
 
 internal fn Terms.cycle(self) -> Cycle {
   claim if any day in 1..=31 { @could_pay_on(day) } { @pays_on(result.day) }

@@ -78,6 +78,16 @@ test "a coupon that's rolled out of February is a day further away, and not thre
   )
 }
 
+test "a zero-coupon bond's regular periods may reach outside the years 0 to 9999" {
+  (issue, maturity, days) =
+    each(("0000-01-10", "0000-08-31", 230.0), ("9999-10-10", "9999-12-31", 80.0))
+  terms = Terms { ..paying(0.0, issue, maturity), frequency: :annual, roll: :unadjusted }
+  expect is_near(
+    price_at_yield(terms, terms.issue, 0.05, is_weekday),
+    100.0 / 1.05.pow(days / 360.0),
+  )
+}
+
 test "a coupon that isn't rolled is its period's days away, less those before settlement" {
   unrolled = Terms { ..paying(0.06, "2026-10-15", "2028-08-31"), roll: :unadjusted }
   expect yield_at(100.0, unrolled, "2027-01-08") == "0.059984"
