@@ -196,8 +196,9 @@ Under 30/360, counts don't add up across a month's end, so time is measured betw
 So March 31 to July 15 is 104 days in a period from January 15.
 
 ## What's proved
-The proofs cover a bond's dates, its accrued days, and how a yield or an ending is chosen. They hold
-for any terms, and any calendar that gives the same answer each time that it's asked.
+The proofs cover a bond's dates, its accrued days, the order of its payments in time, and how a yield
+or an ending is chosen. They hold for any terms, and any calendar that gives the same answer each
+time that it's asked.
 
 **They don't show that any amount is right.** Coupons, interest, times in years, prices, duration
 and convexity come from formulas that are only tested. Below, a "price" is whatever the price
@@ -228,6 +229,13 @@ formula gives. The last list has everything that's only tested.
   A period of a single day follows the rule for the last day.
 - Accruing through the settlement day never gives fewer days.
 - `analyze` and `yield_to_worst` report the same period, days and interest as `accrued`.
+
+**The time to a payment**
+- Under 30/360, actual/360 and actual/365, it's never negative, and a payment on a later day is never
+  less time away.
+- Under 30/360, the places of a bond that has a coupon are as far apart as "The price formula" says.
+- Two zero-coupon bonds with the same day count and coupon cycle have exactly the same time between
+  any settlement and any payment, whatever their odd periods.
 
 **The yield**
 - `price_at_yield` returns the formula's price. It refuses a yield that isn't valid, and a price
@@ -269,9 +277,11 @@ change it doesn't build. test/readonly_calendar.sh tries such programs on each o
 
 **Only tested**
 - The amounts of coupons and accrued interest, and what a called bond pays in all.
-- The time to each payment, and every 30/360 count that isn't given above.
-- The price formula, including the accrued interest that it takes off and the limit that it falls
-  toward.
+- The size of each time in years, a zero-coupon bond's places, and every 30/360 count that isn't
+  given above.
+- That under actual/actual, a later payment is never less time away.
+- The price formula, including that it discounts each payment for its own time, the accrued interest
+  that it takes off, and the limit that it falls toward.
 - That duration and convexity are the formula's derivatives, and are finite.
 - That a price is never NaN, and falls as the yield rises. Two promises rest on this, so they're
   only tested too: no other yield would fit a refused price that's above the limit, and the price to

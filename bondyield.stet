@@ -238,6 +238,11 @@ fn settle(terms: Terms, settlement: Date, is_business_day: readonly fn(Date) -> 
     0.0 < terms.redemption < F64.infinity() and terms.issue <= settlement < terms.maturity
   }
 
+  claim if succeeds {
+    identical(result.accrued, accrued(terms, settlement, is_business_day))
+      and result.periods_per_year == F64(terms.frequency.per_year)
+  }
+
   claim if fails problem { prevents_trade(problem, terms, settlement, is_business_day) }
 
   if not (0.0 < terms.redemption < F64.infinity()) { fail :invalid_redemption }

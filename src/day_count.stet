@@ -48,4 +48,28 @@ internal fn regular_place(cycle: Cycle, date: Date) -> Int {
   whole_months + date.day - min(cycle.day, days_in(cycle.latest_month(date)))
 }
 
+// Within a regular period, and up to its end, places are as far apart as accrued days count them.
+internal proof fn regular_place_follows_period(cycle: Cycle, start: Date, date: Date) {
+  require cycle.has(start), start <= date
+  require month_number(date) < month_number(start) + cycle.frequency.months
+    or (month_number(date) == month_number(start) + cycle.frequency.months
+      and date <= date.with_day(cycle.day))
+
+  claim regular_place(cycle, date) == regular_place(cycle, start) + days_30_360(cycle, start, date)
+
+  prove cycle.has(date) or cycle.latest_month(date) == month_number(start) by {
+    cases cycle.frequency
+  }
+}
+
+internal proof fn regular_place_moves_forward(cycle: Cycle, earlier: Date, later: Date) {
+  claim if earlier <= later { regular_place(cycle, earlier) <= regular_place(cycle, later) }
+}
+
+internal proof fn count_moves_forward(cycle: Cycle, from: Date, earlier: Date, later: Date) {
+  claim if from <= earlier <= later {
+    0 <= days_30_360(cycle, from, earlier) <= days_30_360(cycle, from, later)
+  }
+}
+
 fn is_february_end(date: Date) -> Bool { date.month == 2 and is_month_end(date) }

@@ -26,6 +26,9 @@ pub fn Holding.new(
   accrued: Accrual,
   ending: Ending,
 ) -> Holding {
+  claim identical(result.accrued, accrued)
+  claim result.periods_per_year == F64(terms.frequency.per_year)
+
   var flows = List<CashFlow>()
   for period in periods {
     if period.end <= settlement { continue }
@@ -36,7 +39,7 @@ pub fn Holding.new(
       (period.coupon, period.payment_date)
     }
 
-    years = years_to_payment(terms, periods, settlement, payment_date)
+    years = years_to_payment(terms, periods[0].end, settlement, payment_date)
 
     // An empty payment is left out, since zero times an overflowed discount factor would be NaN.
     if interest > 0.0 { flows.push(CashFlow { amount: interest, years }) }

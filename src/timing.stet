@@ -1,17 +1,20 @@
 // The time from settlement to a payment.
 
 import time { Date }
-import ./day_count { regular_place }
-import ./schedule { Period }
-import ./terms { Terms }
+import ./accrual { chain_is_ordered }
+import ./cycle { Cycle, month_number }
+import ./day_count {
+  count_moves_forward, regular_place, regular_place_follows_period, regular_place_moves_forward,
+}
+import ./schedule { Period, has_valid_dates_and_rate, is_coupon_schedule }
+import ./terms { Terms, regular_dates_are_on_cycle }
 
 // `paid` is the rolled date. A coupon can be rolled back to settlement or before, and the buyer has
 // paid for it in accrued interest, so it's owed to them at once.
-pub fn years_to_payment(terms: Terms, periods: [Period], settlement: Date, paid: Date) -> F64 {
+pub fn years_to_payment(terms: Terms, first_coupon: Date, settlement: Date, paid: Date) -> F64 {
   if paid <= settlement { return 0.0 }
   if terms.day_count is not :thirty_360 { return terms.years(settlement, paid) }
 
-  first_coupon = periods[0].end
   F64(place(terms, first_coupon, paid) - place(terms, first_coupon, settlement)) / 360.0
 }
 
@@ -31,4 +34,178 @@ fn place(terms: Terms, first_coupon: Date, date: Date) -> Int {
   } else {
     regular_place(cycle, last) + terms.days(last, terms.maturity) + terms.days(terms.maturity, date)
   }
+}
+
+proof fn place_moves_forward(terms: Terms, first_coupon: Date, earlier: Date, later: Date) {
+  require terms.day_count is :thirty_360, terms.issue <= earlier <= later
+  require first_coupon <= terms.last_regular_date() <= terms.maturity
+
+  claim place(terms, first_coupon, earlier) <= place(terms, first_coupon, later)
+
+  spec cycle = terms.cycle()
+  spec last = terms.last_regular_date()
+  regular_place_moves_forward(cycle, earlier, later)
+  regular_place_moves_forward(cycle, first_coupon, later)
+  regular_place_moves_forward(cycle, earlier, last)
+  regular_place_moves_forward(cycle, first_coupon, last)
+  count_moves_forward(cycle, terms.issue, earlier, later)
+  count_moves_forward(cycle, terms.issue, earlier, first_coupon)
+  count_moves_forward(cycle, last, earlier, later)
+  count_moves_forward(cycle, last, later, later)
+  count_moves_forward(cycle, last, earlier, terms.maturity)
+  count_moves_forward(cycle, last, terms.maturity, terms.maturity)
+  count_moves_forward(cycle, terms.maturity, earlier, later)
+  count_moves_forward(cycle, terms.maturity, later, later)
+}
+
+// A later payment is never less time away than an earlier one.
+pub proof fn time_moves_forward(
+  terms: Terms,
+  periods: [Period],
+  settlement: Date,
+  earlier: Date,
+  later: Date,
+) {
+  require has_valid_dates_and_rate(terms), is_coupon_schedule(periods, terms)
+  require terms.issue <= settlement, earlier <= later, terms.day_count is not :actual_actual
+
+  claim 0.0
+    <= years_to_payment(terms, periods[0].end, settlement, earlier)
+    <= years_to_payment(terms, periods[0].end, settlement, later)
+
+  prove terms.is_coupon_date(terms.last_regular_date())
+
+  chain_is_ordered(periods)
+  prove periods[0].end <= terms.last_regular_date() <= terms.maturity
+  if terms.day_count is :thirty_360 and settlement < later {
+    place_moves_forward(terms, periods[0].end, settlement, later)
+    if settlement < earlier {
+      place_moves_forward(terms, periods[0].end, settlement, earlier)
+      place_moves_forward(terms, periods[0].end, earlier, later)
+    }
+  }
+
+  spec from = days_to(terms, periods[0].end, settlement, earlier)
+  spec to = days_to(terms, periods[0].end, settlement, later)
+  prove 0 <= from <= to <= 10_000_000
+  years_keep_order(from, to)
+}
+
+spec fn days_to(terms: Terms, first_coupon: Date, settlement: Date, paid: Date) -> Int {
+  if paid <= settlement { return 0 }
+  if terms.day_count is not :thirty_360 { return paid.day_number() - settlement.day_number() }
+  place(terms, first_coupon, paid) - place(terms, first_coupon, settlement)
+}
+
+proof fn years_keep_order(a: Int, b: Int) {
+  require 0 <= a <= b <= 10_000_000
+  claim 0.0 <= F64(a) / 360.0 <= F64(b) / 360.0
+  claim 0.0 <= F64(a) / 365.0 <= F64(b) / 365.0
+
+  prove 0.0 <= F64(a) <= F64(b) <= 1e7
+}
+
+proof fn same_cycle(a: Cycle, b: Cycle, date: Date) {
+  require a.frequency == b.frequency, a.day == b.day
+  require (a.anchor_month - b.anchor_month).floor_mod(a.frequency.months) == 0
+
+  claim a.has(date) == b.has(date) and a.latest_month(date) == b.latest_month(date) by {
+    cases a.frequency
+  }
+
+  claim regular_place(a, date) == regular_place(b, date)
+}
+
+// Two zero-coupon bonds that have the same regular dates agree on the time to any payment.
+pub proof fn odd_periods_are_ignored(
+  a: Terms,
+  a_first_coupon: Date,
+  b: Terms,
+  b_first_coupon: Date,
+  settlement: Date,
+  paid: Date,
+) {
+  require a.coupon_rate == 0.0, b.coupon_rate == 0.0, a.day_count == b.day_count
+  require a.frequency == b.frequency, a.cycle().day == b.cycle().day
+  require (a.cycle().anchor_month - b.cycle().anchor_month).floor_mod(a.frequency.months) == 0
+
+  claim identical(
+    years_to_payment(a, a_first_coupon, settlement, paid),
+    years_to_payment(b, b_first_coupon, settlement, paid),
+  )
+
+  same_cycle(a.cycle(), b.cycle(), settlement)
+  same_cycle(a.cycle(), b.cycle(), paid)
+  prove place(a, a_first_coupon, paid) == place(b, b_first_coupon, paid)
+  prove place(a, a_first_coupon, settlement) == place(b, b_first_coupon, settlement)
+  prove if a.day_count is :actual_actual {
+    identical(a.years(settlement, paid), b.years(settlement, paid))
+  }
+}
+
+// Under 30/360, a bond with a coupon has the places that README.md gives it.
+pub proof fn places_follow_periods(terms: Terms, periods: [Period], i: Int, date: Date) {
+  require has_valid_dates_and_rate(terms), is_coupon_schedule(periods, terms)
+  require terms.day_count is :thirty_360, terms.coupon_rate > 0.0, 0 <= i < periods.size
+
+  spec first = periods[0].end
+  spec start = periods[i].start
+  claim if start <= date <= periods[i].end {
+    place(terms, first, date) == place(terms, first, start) + terms.days(start, date)
+  }
+
+  claim if terms.maturity <= date {
+    place(terms, first, date)
+      == place(terms, first, terms.maturity) + terms.days(terms.maturity, date)
+  }
+
+  chain_is_ordered(periods)
+  prove terms.is_coupon_date(terms.last_regular_date())
+  spec last = terms.last_regular_date()
+  spec end = periods[i].end
+  spec cycle = terms.cycle()
+  prove first <= last <= terms.maturity
+  prove terms.is_coupon_date(end)
+  prove every day: Date {
+    if start < day < end { not terms.is_coupon_date(day) }
+  }
+
+  if i == 0 {
+    prove start == terms.issue
+  } else {
+    prove start == periods[i - 1].end and terms.is_coupon_date(start) and first <= start <= last
+    if start == last {
+      prove end == terms.maturity
+    } else {
+      prove end <= last
+      if start <= date <= end { inner_period_is_regular(terms, start, end, date) }
+    }
+  }
+}
+
+proof fn inner_period_is_regular(terms: Terms, start: Date, end: Date, date: Date) {
+  require terms.has_valid_dates(), terms.day_count is :thirty_360, terms.is_coupon_date(start)
+  require start < end <= terms.last_regular_date(), start <= date <= end
+  require every day: Date {
+    if start < day < end { not terms.is_coupon_date(day) }
+  }
+
+  spec cycle = terms.cycle()
+  claim regular_place(cycle, date) == regular_place(cycle, start) + terms.days(start, date)
+
+  spec last = terms.last_regular_date()
+  regular_dates_are_on_cycle(terms, start)
+  regular_dates_are_on_cycle(terms, last)
+  prove cycle.has(start) and cycle.has(last)
+  prove month_number(start) + cycle.frequency.months <= month_number(last) by {
+    cases cycle.frequency
+  }
+
+  spec next = cycle.date_in(month_number(start) + cycle.frequency.months)
+  regular_dates_are_on_cycle(terms, next)
+  prove cycle.has(next) by { cases cycle.frequency }
+  prove start < next <= last
+  prove terms.is_coupon_date(next)
+  prove date <= next
+  regular_place_follows_period(cycle, start, date)
 }
