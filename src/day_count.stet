@@ -57,9 +57,7 @@ internal proof fn regular_place_follows_period(cycle: Cycle, start: Date, date: 
 
   claim regular_place(cycle, date) == regular_place(cycle, start) + days_30_360(cycle, start, date)
 
-  prove cycle.has(date) or cycle.latest_month(date) == month_number(start) by {
-    cases cycle.frequency
-  }
+  prove cycle.has(date) or cycle.latest_month(date) == month_number(start)
 }
 
 internal proof fn regular_place_moves_forward(cycle: Cycle, earlier: Date, later: Date) {

@@ -274,6 +274,8 @@ fn dates_of_call(terms: Terms, i: Int, periods: [Period], settlement: Date) -> L
   }
 
   prove can_take_effect(terms, i, settlement, first)
+
+  // The periods end in date order, so the dates that are added are in order too.
   proof chain_is_ordered(periods)
   var dates: List<Date> = [first]
   for at, period in periods {

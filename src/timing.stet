@@ -36,6 +36,8 @@ fn place(terms: Terms, first_coupon: Date, date: Date) -> Int {
   }
 }
 
+// The rest of this file is proofs.
+
 proof fn place_moves_forward(terms: Terms, first_coupon: Date, earlier: Date, later: Date) {
   require terms.day_count is :thirty_360, terms.issue <= earlier <= later
   require first_coupon <= terms.last_regular_date() <= terms.maturity
@@ -87,7 +89,6 @@ pub proof fn time_moves_forward(
 
   spec from = days_to(terms, periods[0].end, settlement, earlier)
   spec to = days_to(terms, periods[0].end, settlement, later)
-  prove 0 <= from <= to <= 10_000_000
   years_keep_order(from, to)
 }
 
@@ -101,17 +102,14 @@ proof fn years_keep_order(a: Int, b: Int) {
   require 0 <= a <= b <= 10_000_000
   claim 0.0 <= F64(a) / 360.0 <= F64(b) / 360.0
   claim 0.0 <= F64(a) / 365.0 <= F64(b) / 365.0
-
-  prove 0.0 <= F64(a) <= F64(b) <= 1e7
 }
 
+// Any of a cycle's months can be its anchor.
 proof fn same_cycle(a: Cycle, b: Cycle, date: Date) {
   require a.frequency == b.frequency, a.day == b.day
   require (a.anchor_month - b.anchor_month).floor_mod(a.frequency.months) == 0
 
-  claim a.has(date) == b.has(date) and a.latest_month(date) == b.latest_month(date) by {
-    cases a.frequency
-  }
+  claim a.has(date) == b.has(date) and a.latest_month(date) == b.latest_month(date)
 
   claim regular_place(a, date) == regular_place(b, date)
 }
@@ -183,6 +181,7 @@ pub proof fn places_follow_periods(terms: Terms, periods: [Period], i: Int, date
   }
 }
 
+// A period that starts on a coupon date, and ends by the last regular one, is a regular period.
 proof fn inner_period_is_regular(terms: Terms, start: Date, end: Date, date: Date) {
   require terms.has_valid_dates(), terms.day_count is :thirty_360, terms.is_coupon_date(start)
   require start < end <= terms.last_regular_date(), start <= date <= end
@@ -195,17 +194,14 @@ proof fn inner_period_is_regular(terms: Terms, start: Date, end: Date, date: Dat
 
   spec last = terms.last_regular_date()
   regular_dates_are_on_cycle(terms, start)
-  regular_dates_are_on_cycle(terms, last)
   prove cycle.has(start) and cycle.has(last)
-  prove month_number(start) + cycle.frequency.months <= month_number(last) by {
-    cases cycle.frequency
-  }
+  prove month_number(start) + cycle.frequency.months <= month_number(last)
 
   spec next = cycle.date_in(month_number(start) + cycle.frequency.months)
-  regular_dates_are_on_cycle(terms, next)
-  prove cycle.has(next) by { cases cycle.frequency }
+  prove cycle.has(next)
   prove start < next <= last
-  prove terms.is_coupon_date(next)
-  prove date <= next
+
+  // The next regular date is a coupon date, so the period can't run past it.
+  prove terms.is_coupon_date(next) and date <= next
   regular_place_follows_period(cycle, start, date)
 }
