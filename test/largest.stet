@@ -55,6 +55,18 @@ fn main() {
     check_near("the last day's accrued interest", owed.interest, owed.period.coupon)
   }
 
+  // This one's first regular period starts before the year 0, and its last day is an ending.
+  zero = Terms { ..longest_bond(:thirty_360), coupon_rate: 0.0, redemption: 105.0 }
+  check_longest(zero)
+  eve = Date { year: 9999, month: 12, day: 30 }
+  priced = bondyield.price_to_worst(
+    Terms { ..zero, calls: [par_call(9999, true)] },
+    zero.issue,
+    0.0,
+    is_weekday,
+  )
+  if priced.worst.date != eve { panic("the worst ending is {priced.worst.date}") }
+
   // With equal periods and no rolling, it's as good as a perpetual bond, which has closed forms.
   for day_count in [DayCount.thirty_360, :actual_actual] {
     terms = Terms { ..longest_bond(day_count), roll: :unadjusted }
