@@ -1,11 +1,7 @@
 # Notes
 
 ## Open questions about the spec
-- Under 30/360, what does the settlement day earn at a month's end, when interest accrues through it?
-  A calendar day there can count for 0 to 3 days. I took it to earn what the count gives it, so the
-  answer is the one that you get today by asking about the next day. In a period from January 15,
-  January 30 and 31 both have 16 days, and February 28 of a common year has 46. Always adding one day
-  would give 16, 17 and 44, and the eve of a coupon could have 178 or 181 days of 180.
+None.
 
 ## Rules that must always hold
 1. My bond's schedule only moves forward, has no gaps, and ends on its maturity date.
@@ -56,6 +52,9 @@
 - On a coupon date nothing has accrued, or one day if interest accrues through the settlement day.
   Either way that coupon is the seller's, even if it's paid later. There is no ex-dividend period.
   Settlement needn't be on a business day.
+- Under 30/360, when interest accrues through the settlement day, that day earns what the count gives
+  it, so the answer is the one for the next day without it. In a period from January 15, January 30
+  and 31 both have 16 days, and February 28 of a common year has 46.
 - When interest accrues through the settlement day, a period's first day is one day even where 30/360
   would count none (January 30 to 31) or three (February 28 to March 1).
 - If that's also the period's last day, the whole coupon has accrued instead. So a 30/360 period from
@@ -66,6 +65,8 @@
   regular coupons differ in size, and the yield is on a year of 360 or 365 days too.
 - Under 30/360, regular coupon dates are whole 30-day months apart. Otherwise, a count that starts on
   February's last day starts from the 30th only if the bond pays on the 30th or at month ends.
+- A zero-coupon bond is one whose rate is exactly 0. Its coupon cycle is found as any bond's is, so
+  without `coupon_day`, its issue date can still pick the day, and so move the time to a payment.
 - Under actual/actual, an odd period is measured against the regular periods that it overlaps.
 - The coupon rate can't be negative. The redemption has to be above zero for a price or a yield, but
   `coupon_schedule` and `accrued` don't look at it.

@@ -51,6 +51,9 @@ A request that can't be answered fails with a `Problem`, which prints as a sente
 gives the price, that's `:no_yield(reach)`, where `reach.lowest` and `reach.highest` are the range
 of clean prices that it could reach, and `reach.nearest` is the closest that it came.
 
+**Screen out missing quotes.** Once interest has accrued, a clean price of zero or less can have a
+yield. With `is_weekday` as its calendar, the bond above yields 1,169% at a price of 0.
+
 ## Terms
 | Field | Meaning |
 |-|-|
@@ -87,6 +90,11 @@ Here is the bond of the first example, with `is_weekday` as its calendar, settle
 Every request that reports accrued interest, or goes between a clean price and a yield, uses this
 accrual, including the two to worst. Nothing else moves: not the current period, the settlement
 dates that are accepted, the time to each payment, the endings, or anything that the bond pays.
+
+**This lowers short yields a lot,** since the settlement day is both paid for and still to run. At
+par a week before maturity, and with `roll: :unadjusted`, this bond yields 0.044516 without it and
+0.038094 with it. **It can also change the worst ending.** For a bond at par that's callable now,
+that can move from maturity to the end of the notice period, and the duration from years to a month.
 
 Under 30/360, a day at a month's end earns what the count gives it, which can be from none to three
 days. NOTES.md has the details.
@@ -146,6 +154,10 @@ The yield to worst is the lowest of the endings' yields. Its ending is the lates
 reprices within the tolerance, and the duration and convexity are that ending's at this yield. The
 price to worst is the lowest price, and its ending is the latest that's within the tolerance of it.
 
+**Near par, a call that's paid after a weekend can become the worst,** since the wait earns nothing.
+If the bond above were callable now, at 99.99 it would yield 0.049930 to worst on 2027-06-09, with a
+duration of 2.31. A day later its notice would end on a Saturday, for 0.048420 and 0.09.
+
 An ending may have no yield, as when a distressed bond can be called tomorrow. It's then
 `:unsolved`, with the reason that `analyze` would give. If it's worth less at the worst yield than
 your price minus the tolerance, or no ending has a yield, the request fails with
@@ -172,6 +184,10 @@ This is a guess where the dates don't settle it, so **give `coupon_day`** for:
   pays on December 31 needs `coupon_day: 31`, or it's taken to pay on the 30th.
 - **A bond that pays on an earlier day which none of its dates shows.** One from October 15 to June
   30 that pays on December 30 needs `coupon_day: 30`, or it's taken to pay at month ends.
+- **A bond whose `last_coupon` is a month end,** which can hide the day that maturity shows. One from
+  2026-10-15 to 2029-12-30 pays on the 30th. If you add its last coupon date, 2029-06-30, it needs
+  `coupon_day: 30`, or it's taken to pay at month ends. Accrued interest can then be a whole coupon
+  too high.
 
 ## The price formula
 With f coupons a year, and each payment t years from settlement by the bond's day count:

@@ -71,7 +71,7 @@ fn Recipe.dates(self) -> List<Date> {
 
 fn ends_month(date: Date) -> Bool { shifted(date, 1).day == 1 }
 
-// The two cases in which README.md says to give `coupon_day`.
+// The cases in which README.md says to give `coupon_day`.
 fn Recipe.needs_coupon_day(self, issue: Date, given_dates: [Date]) -> Bool {
   regular = @regular_dates()
   if @coupon_day is :month_end {
