@@ -69,6 +69,8 @@ fn Recipe.dates(self) -> List<Date> {
   dates
 }
 
+fn Recipe.maturity(self) -> Date { @dates().last() else panic("a bond has dates") }
+
 fn ends_month(date: Date) -> Bool { shifted(date, 1).day == 1 }
 
 // The cases in which README.md says to give `coupon_day`.
@@ -184,20 +186,6 @@ fn Recipe.years_to_payment(self, settlement: Date, due: Date) -> F64 {
 
 data Payment { amount: F64, years: F64 }
 
-// What a buyer is paid, for a settlement in the period that ends on date number `current`.
-fn Recipe.payments(self, current: Int, settlement: Date) -> List<Payment> {
-  dates = @dates()
-  var payments = List<Payment>()
-  for i in current..dates.size {
-    amount = @interest(dates[i - 1], dates[i]) + if i == dates.size - 1 { 100.0 } else { 0.0 }
-    if amount == 0.0 { continue }  // An extreme yield would make this zero times infinity.
-
-    payments.push(Payment { amount, years: @years_to_payment(settlement, dates[i]) })
-  }
-
-  payments
-}
-
 // The price includes accrued interest.
 data Value { price: F64, duration: F64, convexity: F64 }
 
@@ -285,13 +273,34 @@ test "coupon dates are inferred as the model has them, for every short bond" {
   }
 }
 
-// A purchase that settles in the period that ends on the bond's date number `current`.
-data Trade { recipe: Recipe, current: Int, settlement: Date }
+// The bond is bought on `settlement`, and has these terms for its repayment.
+data Purchase {
+  recipe: Recipe,
+  settlement: Date,
+  redemption: F64 = 100.0,
+  calls: List<Call> = [],
+  notice_days: Int = 30,
+}
+
+fn Purchase.terms(self) -> Terms {
+  Terms { ..@recipe.terms(), redemption: @redemption, calls: @calls, notice_days: @notice_days }
+}
+
+// The start and the end of the period that the purchase settles in.
+fn Purchase.period(self) -> (Date, Date) {
+  dates = @recipe.dates()
+  passed = dates.count(date => date <= @settlement)
+  (dates[passed - 1], dates[passed])
+}
+
+fn Purchase.at_maturity(self) -> Repayment {
+  Repayment { date: @recipe.maturity(), price: @redemption }
+}
 
 // Half of these settle in a period's last days, where rolling and month ends matter.
-data TradeRecipe { recipe: Recipe, period_pick: u8, day_pick: u16, is_late: Bool }
+data PurchaseRecipe { recipe: Recipe, period_pick: u8, day_pick: u16, is_late: Bool }
 
-fn TradeRecipe.trade(self) -> Trade {
+fn PurchaseRecipe.purchase(self) -> Purchase {
   dates = @recipe.dates()
   current = 1 + Int(@period_pick) % (dates.size - 1)
   (start, end) = (dates[current - 1], dates[current])
@@ -301,17 +310,14 @@ fn TradeRecipe.trade(self) -> Trade {
     shifted(start, Int(@day_pick) % time.days_between(start, end))
   }
 
-  Trade { recipe: @recipe, current, settlement }
+  Purchase { recipe: @recipe, settlement }
 }
 
-fn Trade.value(self, yield: F64) -> Value {
-  @recipe.value(@recipe.payments(@current, @settlement), yield)
-}
+fn Purchase.value(self, yield: F64) -> Value { @value_to(@at_maturity(), yield) }
 
 // The days and the interest that have accrued.
-fn Trade.accrual(self) -> (Int, F64) {
-  dates = @recipe.dates()
-  (start, end) = (dates[@current - 1], dates[@current])
+fn Purchase.accrual(self) -> (Int, F64) {
+  (start, end) = @period()
   if not @recipe.accrues_through_settlement {
     return (@recipe.days(start, @settlement), @recipe.interest(start, @settlement))
   }
@@ -327,38 +333,39 @@ fn Trade.accrual(self) -> (Int, F64) {
   (days, @recipe.interest(start, @settlement) + @recipe.interest(@settlement, tomorrow))
 }
 
-fn Trade.accrued_interest(self) -> F64 { @accrual().1 }
+fn Purchase.accrued_interest(self) -> F64 { @accrual().1 }
 
-fn Trade.clean_price(self, yield: F64) -> F64 { @value(yield).price - @accrued_interest() }
+fn Purchase.clean_price(self, yield: F64) -> F64 { @clean_price_to(@at_maturity(), yield) }
 
-fn Trade.has_time_left(self) -> Bool { @value(0.0).duration >= 1e-11 }
+fn Purchase.has_time_left(self) -> Bool { @value(0.0).duration >= 1e-11 }
 
-fn expect_to_agree(trade: Trade, yield: F64) {
-  Trade { recipe, current, settlement } = trade
-  price = trade.clean_price(yield)
-  expect agrees(bondyield.price_at_yield(recipe.terms(), settlement, yield, is_open), price)
-  if not trade.has_time_left() {
-    expect bondyield.analyze(recipe.terms(), settlement, price, is_open) fails :any_yield_fits
+fn expect_to_agree(purchase: Purchase, yield: F64) {
+  terms = purchase.terms()
+  settlement = purchase.settlement
+  price = purchase.clean_price(yield)
+  expect agrees(bondyield.price_at_yield(terms, settlement, yield, is_open), price)
+  if not purchase.has_time_left() {
+    expect bondyield.analyze(terms, settlement, price, is_open) fails :any_yield_fits
     return
   }
 
-  dates = recipe.dates()
-  analysis = bondyield.analyze(recipe.terms(), settlement, price, is_open)
-  expect analysis.accrued.days == trade.accrual().0
-  expect analysis.accrued.days_in_period == recipe.days(dates[current - 1], dates[current])
-  expect agrees(analysis.accrued.interest, trade.accrued_interest())
+  (start, end) = purchase.period()
+  analysis = bondyield.analyze(terms, settlement, price, is_open)
+  expect analysis.accrued.days == purchase.accrual().0
+  expect analysis.accrued.days_in_period == purchase.recipe.days(start, end)
+  expect agrees(analysis.accrued.interest, purchase.accrued_interest())
   expect agrees(analysis.yield_to_maturity, yield)
-  expect_same_risk(analysis, trade.value(yield))
+  expect_same_risk(analysis, purchase.value(yield))
 }
 
 test "accrual, price, yield, duration and convexity agree with the model" (
-  recipe: TradeRecipe,
+  recipe: PurchaseRecipe,
   yield_pick: BasisPoints,
 ) {
-  expect_to_agree(recipe.trade(), F64(yield_pick - 200) / 10_000.0)
+  expect_to_agree(recipe.purchase(), F64(yield_pick - 200) / 10_000.0)
 }
 
-// Few generated trades have no time left. That takes a last payment that's rolled back to
+// Few generated purchases have no time left. That takes a last payment that's rolled back to
 // settlement or before it, or a day that 30/360 doesn't count.
 test "a bond's last days agree with the model, including those that have no time left" {
   var with_no_time_left = 0
@@ -377,14 +384,10 @@ test "a bond's last days agree with the model, including those that have no time
         }
 
         for days_left in 1..=4 {
-          trade = Trade {
-            recipe,
-            current: 1,
-            settlement: shifted(recipe.regular_date(0), -days_left),
-          }
+          purchase = Purchase { recipe, settlement: shifted(recipe.regular_date(0), -days_left) }
 
-          expect_to_agree(trade, 0.06)
-          if not trade.has_time_left() { with_no_time_left += 1 }
+          expect_to_agree(purchase, 0.06)
+          if not purchase.has_time_left() { with_no_time_left += 1 }
         }
       }
     }
@@ -394,17 +397,17 @@ test "a bond's last days agree with the model, including those that have no time
 }
 
 // The prices at the highest and the lowest yield that a float can hold.
-fn Trade.lowest_price(self) -> F64 { @clean_price(F64.max_value()) }
+fn Purchase.lowest_price(self) -> F64 { @clean_price(F64.max_value()) }
 
-fn Trade.highest_price(self) -> F64 { @clean_price(F64(-@recipe.per_year()).nextafter(0.0)) }
+fn Purchase.highest_price(self) -> F64 { @clean_price(F64(-@recipe.per_year()).nextafter(0.0)) }
 
 // What the price tends to as the yield grows without end.
-fn Trade.limit_price(self) -> F64 { @clean_price(F64.infinity()) }
+fn Purchase.limit_price(self) -> F64 { @clean_price(F64.infinity()) }
 
 // Returns the range that's reported for a price that has no yield, and compares it with the
 // model's.
-fn Trade.checked_reach(self, price: F64) -> Reach {
-  found = bondyield.analyze(@recipe.terms(), @settlement, price, is_open) catch :no_yield(reach) {
+fn Purchase.checked_reach(self, price: F64) -> Reach {
+  found = bondyield.analyze(@terms(), @settlement, price, is_open) catch :no_yield(reach) {
     expect agrees(reach.lowest, @lowest_price()) and agrees(reach.highest, @highest_price())
     return reach
   }
@@ -415,36 +418,38 @@ fn Trade.checked_reach(self, price: F64) -> Reach {
 type PowerOfTen = Int where -8 <= it <= 8
 
 test "a price outside the model's range is refused, with that range and its nearer end" (
-  recipe: TradeRecipe,
+  recipe: PurchaseRecipe,
   excess: PowerOfTen,
 ) {
-  trade = recipe.trade()
+  purchase = recipe.purchase()
   margin = 10.0.powi(excess)
-  below = trade.checked_reach(trade.lowest_price() - margin)
+  below = purchase.checked_reach(purchase.lowest_price() - margin)
   expect below.nearest == below.lowest
 
-  too_high = trade.highest_price() * (1.0 + margin)
+  too_high = purchase.highest_price() * (1.0 + margin)
   if too_high.is_finite() {
-    above = trade.checked_reach(too_high)
+    above = purchase.checked_reach(too_high)
     expect above.nearest == above.highest
   }
 }
 
 test "a price that's within the tolerance of the range is solved, if it's above the limit" (
-  recipe: TradeRecipe,
+  recipe: PurchaseRecipe,
   width: PowerOfTen,
 ) {
-  trade = recipe.trade()
-  if not trade.has_time_left() { return }
+  purchase = recipe.purchase()
+  if not purchase.has_time_left() { return }
 
-  terms = trade.recipe.terms()
+  terms = purchase.terms()
   tolerance = 10.0.powi(width)
-  price = trade.lowest_price() - tolerance / 2.0
-  if price > trade.limit_price() {
-    analysis = bondyield.analyze(terms, trade.settlement, price, is_open, tolerance)
-    expect agrees(trade.clean_price(analysis.yield_to_maturity), trade.lowest_price())
+  price = purchase.lowest_price() - tolerance / 2.0
+  if price > purchase.limit_price() {
+    analysis = bondyield.analyze(terms, purchase.settlement, price, is_open, tolerance)
+    expect agrees(purchase.clean_price(analysis.yield_to_maturity), purchase.lowest_price())
   } else {
-    expect bondyield.analyze(terms, trade.settlement, price, is_open, tolerance) fails :no_yield(_)
+    expect bondyield.analyze(terms, purchase.settlement, price, is_open, tolerance) fails :no_yield(
+      _
+    )
   }
 }
 
@@ -452,52 +457,52 @@ test "a price that's within the tolerance of the range is solved, if it's above 
 type Doublings = Int where -53 <= it <= 1_020
 
 test "the price of any yield, however extreme, is solved" (
-  recipe: TradeRecipe,
+  recipe: PurchaseRecipe,
   doublings: Doublings,
   fraction: u16,
 ) {
-  trade = recipe.trade()
-  terms = trade.recipe.terms()
+  purchase = recipe.purchase()
+  terms = purchase.terms()
   growth = 2.0.powi(doublings) * (1.0 + F64(fraction) / 65_536.0)
-  yield = (growth - 1.0) * F64(trade.recipe.per_year())
-  price = bondyield.price_at_yield(terms, trade.settlement, yield, is_open) catch :overflow {
+  yield = (growth - 1.0) * F64(purchase.recipe.per_year())
+  price = bondyield.price_at_yield(terms, purchase.settlement, yield, is_open) catch :overflow {
     F64.infinity()
   }
 
-  expect agrees(price, trade.clean_price(yield))
+  expect agrees(price, purchase.clean_price(yield))
   if not price.is_finite() { return }
 
-  analysis = bondyield.analyze(terms, trade.settlement, price, is_open) catch problem {
+  analysis = bondyield.analyze(terms, purchase.settlement, price, is_open) catch problem {
     // NOTES.md gives these two reasons to refuse a price that has a yield.
     expect match problem {
-      :any_yield_fits => not trade.has_time_left()
-      :no_yield(reach) => price == reach.lowest and agrees(price, trade.limit_price())
+      :any_yield_fits => not purchase.has_time_left()
+      :no_yield(reach) => price == reach.lowest and agrees(price, purchase.limit_price())
       else => false
     }
 
     return
   }
 
-  value = trade.value(analysis.yield_to_maturity)
-  expect agrees(value.price - trade.accrued_interest(), price)
+  value = purchase.value(analysis.yield_to_maturity)
+  expect agrees(value.price - purchase.accrued_interest(), price)
   expect_same_risk(analysis, value)
 }
 
 type PowerOfTwo = Int where -1_000 <= it <= 1_016
 
 test "duration and convexity don't depend on how large the payments are" (
-  recipe: TradeRecipe,
+  recipe: PurchaseRecipe,
   doublings: PowerOfTwo,
 ) {
-  trade = recipe.trade()
-  if not trade.has_time_left() { return }
+  purchase = recipe.purchase()
+  if not purchase.has_time_left() { return }
 
   scale = 2.0.powi(doublings)
-  usual = trade.recipe.terms()
+  usual = purchase.terms()
   terms = Terms { ..usual, coupon_rate: usual.coupon_rate * scale, redemption: 100.0 * scale }
-  price = trade.clean_price(0.25) * scale
-  analysis = bondyield.analyze(terms, trade.settlement, price, is_open, tolerance: 1e-9 * scale)
-  expect_same_risk(analysis, trade.value(0.25))
+  price = purchase.clean_price(0.25) * scale
+  analysis = bondyield.analyze(terms, purchase.settlement, price, is_open, tolerance: 1e-9 * scale)
+  expect_same_risk(analysis, purchase.value(0.25))
 }
 
 test "a buyer never pays more accrued interest than the coupon that they'll get" (recipe: Recipe) {
@@ -509,7 +514,7 @@ test "a buyer never pays more accrued interest than the coupon that they'll get"
   }
 }
 
-// Few generated trades settle at a month's end, where 30/360 skips days and adds them.
+// Few generated purchases settle at a month's end, where 30/360 skips days and adds them.
 test "on every day of a bond's life, the accrual agrees with the model, and never falls in a period" {
   recipe = Recipe {
     ..one_period_bond,
@@ -524,11 +529,11 @@ test "on every day of a bond's life, the accrual agrees with the model, and neve
   }
 
   terms = recipe.terms()
-  for i, period in bondyield.coupon_schedule(terms, is_open) {
+  for period in bondyield.coupon_schedule(terms, is_open) {
     var so_far = 0.0
     for settlement in period.start.through(shifted(period.end, -1)) {
       owed = bondyield.accrued(terms, settlement, is_open)
-      (days, interest) = Trade { recipe, current: i + 1, settlement }.accrual()
+      (days, interest) = Purchase { recipe, settlement }.accrual()
       expect owed.period == period and owed.days == days and agrees(owed.interest, interest)
       expect owed.interest > 0.0 and owed.interest >= so_far
       so_far = owed.interest
@@ -593,43 +598,41 @@ data CallRecipe {
 
 type CallRecipes = List<CallRecipe> where it.size <= 5
 
-data CallableRecipe { trade: TradeRecipe, calls: CallRecipes, notice_days: NoticeDays }
+data CallableRecipe { plain: PurchaseRecipe, calls: CallRecipes, notice_days: NoticeDays }
 
-data CallableTrade { trade: Trade, terms: Terms }
-
-fn CallableRecipe.callable(self) -> CallableTrade {
-  trade = @trade.trade()
-  terms = trade.recipe.terms()
-  dates = trade.recipe.dates()
+fn CallableRecipe.purchase(self) -> Purchase {
+  purchase = @plain.purchase()
+  dates = purchase.recipe.dates()
   var calls = @calls.map(call => {
     days = if call.is_near_coupon { Int(call.day_pick) % 7 - 3 } else { Int(call.day_pick) % 366 }
     date = shifted(dates[Int(call.period_pick) % dates.size], days)
     Call { date, price: F64(call.price), is_continuous: call.is_continuous }
   })
 
-  calls.retain(call => terms.issue < call.date < terms.maturity)
+  calls.retain(call => dates[0] < call.date < purchase.recipe.maturity())
   calls.sort_by(call => call.date)
   calls.dedup_by(call => call.date)
-  CallableTrade { trade, terms: Terms { ..terms, calls, notice_days: @notice_days } }
+  Purchase { ..purchase, calls, notice_days: @notice_days }
 }
 
 data Repayment { date: Date, price: F64 }
 
 // Asks of each day whether the latest call so far could take effect on it.
-fn CallableTrade.repayments(self) -> List<Repayment> {
-  dates = @trade.recipe.dates()
+fn Purchase.repayments(self) -> List<Repayment> {
+  dates = @recipe.dates()
+  maturity = @at_maturity()
   var repayments = List<Repayment>(), used = Set<Date>()
-  for waited, date in @trade.settlement.through(shifted(@terms.maturity, -1)) {
-    if waited == 0 or waited < @terms.notice_days { continue }
+  for waited, date in @settlement.through(shifted(maturity.date, -1)) {
+    if waited == 0 or waited < @notice_days { continue }
 
-    call = @terms.calls.last_where(each => each.date <= date) else continue
+    call = @calls.last_where(each => each.date <= date) else continue
     if not call.is_continuous and date != call.date { continue }
 
     tomorrow = shifted(date, 1)
-    new_price = if tomorrow == @terms.maturity {
-      @terms.redemption
+    new_price = if tomorrow == maturity.date {
+      maturity.price
     } else {
-      @terms.calls.first_where(each => each.date == tomorrow)?.price
+      @calls.first_where(each => each.date == tomorrow)?.price
     }
 
     rises_tomorrow = new_price is some(price) and price > call.price
@@ -640,27 +643,31 @@ fn CallableTrade.repayments(self) -> List<Repayment> {
     used.add(call.date)
   }
 
-  repayments.push(Repayment { date: @terms.maturity, price: 100.0 })
+  repayments.push(maturity)
   repayments
 }
 
 // The issue date, and then every coupon date up to this one.
-fn Trade.dates_until(self, date: Date) -> List<Date> {
+fn Purchase.dates_until(self, date: Date) -> List<Date> {
   @recipe.dates().filter(each => each <= date)
 }
 
-fn Trade.unfinished_interest(self, date: Date) -> F64 {
+fn Purchase.unfinished_interest(self, date: Date) -> F64 {
   @recipe.interest(@dates_until(date).last() else panic("it's after issue"), date)
 }
 
-fn Trade.value_to(self, repayment: Repayment, yield: F64) -> Value {
+fn Purchase.value_to(self, repayment: Repayment, yield: F64) -> Value {
   var dates = @dates_until(repayment.date)
   dates.push_unique(repayment.date)
 
   var payments = List<Payment>()
-  for i in @current..dates.size {
+  for i in 1..dates.size {
+    if dates[i] <= @settlement { continue }
+
     amount = @recipe.interest(dates[i - 1], dates[i])
       + if i == dates.size - 1 { repayment.price } else { 0.0 }
+
+    // An extreme yield would make an empty payment zero times infinity.
     if amount > 0.0 {
       payments.push(Payment { amount, years: @recipe.years_to_payment(@settlement, dates[i]) })
     }
@@ -669,20 +676,20 @@ fn Trade.value_to(self, repayment: Repayment, yield: F64) -> Value {
   @recipe.value(payments, yield)
 }
 
-fn Trade.clean_price_to(self, repayment: Repayment, yield: F64) -> F64 {
+fn Purchase.clean_price_to(self, repayment: Repayment, yield: F64) -> F64 {
   @value_to(repayment, yield).price - @accrued_interest()
 }
 
 // Returns the lowest price.
-fn CallableTrade.checked_price_to_worst(self, yield: F64) -> F64 {
-  priced = bondyield.price_to_worst(@terms, @trade.settlement, yield, is_open)
+fn Purchase.checked_price_to_worst(self, yield: F64) -> F64 {
+  priced = bondyield.price_to_worst(@terms(), @settlement, yield, is_open)
   repayments = @repayments()
   expect priced.endings.map(each => Repayment { date: each.ending.date, price: each.ending.price })
     == repayments
   for i, each in priced.endings {
-    expect each.ending.payment_date == @trade.recipe.paid_on(each.ending.date)
-    expect agrees(each.ending.interest, @trade.unfinished_interest(each.ending.date))
-    expect agrees(each.clean_price, @trade.clean_price_to(repayments[i], yield))
+    expect each.ending.payment_date == @recipe.paid_on(each.ending.date)
+    expect agrees(each.ending.interest, @unfinished_interest(each.ending.date))
+    expect agrees(each.clean_price, @clean_price_to(repayments[i], yield))
   }
 
   expect priced.clean_price == priced.endings.map(each => each.clean_price).min()
@@ -693,24 +700,27 @@ fn CallableTrade.checked_price_to_worst(self, yield: F64) -> F64 {
 
 // The price is the lowest at `yield`, so no ending can be worse, and the request can't fail unless
 // the ending that gave it has no time left.
-fn CallableTrade.expect_to_agree(self, yield: F64) {
+fn Purchase.expect_to_agree_to_worst(self, yield: F64) {
   price = @checked_price_to_worst(yield)
   repayments = @repayments()
-  has_no_time = repayments.map(each => @trade.value_to(each, 0.0).duration < 1e-11)
+  has_no_time = repayments.map(each => @value_to(each, 0.0).duration < 1e-11)
   found = bondyield.yield_to_worst(
-    @terms, @trade.settlement, price, is_open,
+    @terms(),
+    @settlement,
+    price,
+    is_open,
   ) catch :unsolved_ending(date, _) {
     expect repayments.find_where(each => each.date == date) is some(i) and has_no_time[i]
     return
   }
 
   expect found.endings.map(each => each.ending.date) == repayments.map(each => each.date)
-  expect found.accrued == bondyield.accrued(@trade.recipe.terms(), @trade.settlement, is_open)
+  expect found.accrued == bondyield.accrued(@recipe.terms(), @settlement, is_open)
   for i, each in found.endings {
     :solved(solution) = each.outcome else continue
-    value = @trade.value_to(repayments[i], solution.yield)
+    value = @value_to(repayments[i], solution.yield)
     expect found.yield <= solution.yield
-    expect agrees(value.price - @trade.accrued_interest(), price)
+    expect agrees(value.price - @accrued_interest(), price)
     expect has_same_digits(solution.modified_duration, value.duration)
     expect has_same_digits(solution.convexity, value.convexity)
   }
@@ -718,10 +728,9 @@ fn CallableTrade.expect_to_agree(self, yield: F64) {
   if not has_no_time.has(true) { expect agrees(found.yield, yield) }
   expect (@checked_price_to_worst(found.yield) - price).abs() <= 1e-9
 
-  worst = repayments.last_where(
-    each => (@trade.clean_price_to(each, found.yield) - price).abs() <= 1e-9
-  ) else panic("the yield to worst reprices no ending")
-  value = @trade.value_to(worst, found.yield)
+  worst = repayments.last_where(each => (@clean_price_to(each, found.yield) - price).abs() <= 1e-9)
+    else panic("the yield to worst reprices no ending")
+  value = @value_to(worst, found.yield)
   expect found.worst.date == worst.date
   expect agrees(found.modified_duration, value.duration)
     and agrees(found.convexity, value.convexity)
@@ -731,7 +740,14 @@ test "the endings, and the price and the yield to each and to worst, agree with 
   recipe: CallableRecipe,
   yield_pick: BasisPoints,
 ) {
-  recipe.callable().expect_to_agree(F64(yield_pick - 200) / 10_000.0)
+  recipe.purchase().expect_to_agree_to_worst(F64(yield_pick - 200) / 10_000.0)
+}
+
+test "the endings agree with the model at any redemption" (
+  recipe: CallableRecipe,
+  redemption: CallPrice,
+) {
+  Purchase { ..recipe.purchase(), redemption: F64(redemption) }.expect_to_agree_to_worst(0.06)
 }
 
 // Few generated calls are rolled to the same day as a coupon, or back to settlement.
@@ -750,10 +766,9 @@ test "a call within days of both settlement and a coupon agrees with the model" 
   coupon_date = recipe.regular_date(0)
   for days_left in 1..=3 {
     for days_on in -2..=2 {
-      trade = Trade { recipe, current: 1, settlement: shifted(coupon_date, -days_left) }
+      settlement = shifted(coupon_date, -days_left)
       call = Call { date: shifted(coupon_date, days_on), price: 99.0, is_continuous: false }
-      terms = Terms { ..recipe.terms(), calls: [call], notice_days: 0 }
-      CallableTrade { trade, terms }.expect_to_agree(0.06)
+      Purchase { recipe, settlement, calls: [call], notice_days: 0 }.expect_to_agree_to_worst(0.06)
     }
   }
 }
@@ -763,35 +778,37 @@ test "at any price, no ending is worth less at the yield to worst than the buyer
   recipe: CallableRecipe,
   price_pick: u8,
 ) {
-  CallableTrade { trade, terms } = recipe.callable()
+  purchase = recipe.purchase()
+  terms = purchase.terms()
   price = F64(price_pick)
   found = bondyield.yield_to_worst(
-    terms, trade.settlement, price, is_open,
+    terms, purchase.settlement, price, is_open,
   ) catch :unsolved_ending(_, reason) {
     expect reason is :no_yield(_) | :any_yield_fits
     return
   }
 
-  priced = bondyield.price_to_worst(terms, trade.settlement, found.yield, is_open)
+  priced = bondyield.price_to_worst(terms, purchase.settlement, found.yield, is_open)
   expect (priced.clean_price - price).abs() <= 1e-9
   for i, each in found.endings {
     yield = each.outcome.yield() else continue
-    repriced = bondyield.price_to_worst(terms, trade.settlement, yield, is_open).endings[i]
+    repriced = bondyield.price_to_worst(terms, purchase.settlement, yield, is_open).endings[i]
     expect found.yield <= yield and (repriced.clean_price - price).abs() <= 1e-9
   }
 }
 
 // Every day that the bond could be repaid on, whether or not it's an ending.
-fn CallableTrade.possible_repayments(self) -> List<Repayment> {
+fn Purchase.possible_repayments(self) -> List<Repayment> {
+  maturity = @at_maturity()
   var repayments = List<Repayment>()
-  for waited, date in @trade.settlement.through(shifted(@terms.maturity, -1)) {
-    call = @terms.calls.last_where(each => each.date <= date) else continue
-    if waited > 0 and waited >= @terms.notice_days and (call.is_continuous or date == call.date) {
+  for waited, date in @settlement.through(shifted(maturity.date, -1)) {
+    call = @calls.last_where(each => each.date <= date) else continue
+    if waited > 0 and waited >= @notice_days and (call.is_continuous or date == call.date) {
       repayments.push(Repayment { date, price: call.price })
     }
   }
 
-  repayments.push(Repayment { date: @terms.maturity, price: @terms.redemption })
+  repayments.push(maturity)
   repayments
 }
 
@@ -801,13 +818,13 @@ test "an issuer who calls on the last day before the price rises can't beat the 
   redemption: CallPrice,
   yield_pick: BasisPoints,
 ) {
-  CallableTrade { trade, terms: at_par } = recipe.callable()
-  terms = Terms { ..at_par, redemption: F64(redemption) }
-  day = trade.settlement
+  purchase = Purchase { ..recipe.purchase(), redemption: F64(redemption) }
+  terms = purchase.terms()
+  day = purchase.settlement
   yield = F64(yield_pick - 200) / 10_000.0
   price = bondyield.price_to_worst(terms, day, yield, is_open).clean_price
 
-  possible = CallableTrade { trade, terms }.possible_repayments()
+  possible = purchase.possible_repayments()
   for i in 1..possible.size {
     last = possible[i - 1]
     if possible[i].price <= last.price { continue }
@@ -829,11 +846,12 @@ test "an issuer who calls on the last day before the price rises can't beat the 
 }
 
 test "with no calls, the answers to worst are exactly those to maturity" (
-  recipe: TradeRecipe,
+  recipe: PurchaseRecipe,
   price_pick: u8,
 ) {
-  Trade { recipe: bond, settlement, .. } = recipe.trade()
-  terms = bond.terms()
+  purchase = recipe.purchase()
+  terms = purchase.terms()
+  settlement = purchase.settlement
   price = F64(price_pick)
   analysis = bondyield.analyze(terms, settlement, price, is_open) catch problem {
     expect bondyield.yield_to_worst(
@@ -861,25 +879,26 @@ fn answers_to_maturity(terms: Terms, settlement: Date) -> List<Text> {
 }
 
 test "the requests to maturity ignore any calls and any notice period" (
-  recipe: TradeRecipe,
+  recipe: PurchaseRecipe,
   calls: List<Call>,
   notice_days: Int,
 ) {
-  trade = recipe.trade()
-  terms = trade.recipe.terms()
-  expect answers_to_maturity(Terms { ..terms, calls, notice_days }, trade.settlement)
-    == answers_to_maturity(terms, trade.settlement)
+  purchase = recipe.purchase()
+  terms = purchase.terms()
+  expect answers_to_maturity(Terms { ..terms, calls, notice_days }, purchase.settlement)
+    == answers_to_maturity(terms, purchase.settlement)
 }
 
 test "accruing through settlement takes the extra interest off each price, and moves nothing else" (
   recipe: CallableRecipe,
 ) {
-  CallableTrade { trade, terms } = recipe.callable()
+  purchase = recipe.purchase()
+  terms = purchase.terms()
   without = Terms { ..terms, accrues_through_settlement: false }
   through = Terms { ..terms, accrues_through_settlement: true }
   expect bondyield.coupon_schedule(through, is_open) == bondyield.coupon_schedule(without, is_open)
 
-  day = trade.settlement
+  day = purchase.settlement
   usual = bondyield.accrued(without, day, is_open)
   owed = bondyield.accrued(through, day, is_open)
   expect owed.period == usual.period and owed.days_in_period == usual.days_in_period
@@ -901,8 +920,8 @@ test "accruing through settlement takes the extra interest off each price, and m
 
 // These terms can be called at 100 on each day after settlement. Their coupon is too small
 // to show in a price, so at a given yield, the price to an ending only depends on the time to it.
-fn Trade.with_daily_calls(self) -> Terms {
-  terms = @recipe.terms()
+fn Purchase.with_daily_calls(self) -> Terms {
+  terms = @terms()
   days = @settlement.through(terms.maturity).filter(day => @settlement < day < terms.maturity)
   Terms {
     ..terms,
@@ -918,7 +937,7 @@ fn prices_to_endings(terms: Terms, settlement: Date) -> List<F64> {
 
 // Few generated bonds have a period that ends where 30/360 skips days or adds them. These do, and
 // their odd periods start and end near such days too.
-fn each_month_end_trade() -> Trade {
+fn each_month_end_purchase() -> Purchase {
   recipe = Recipe {
     ..one_period_bond,
     frequency: :quarterly,
@@ -932,34 +951,36 @@ fn each_month_end_trade() -> Trade {
     odd_last_period: 92,
   }
 
-  Trade { recipe, current: 1, settlement: shifted(recipe.regular_date(0), -4) }
+  Purchase { recipe, settlement: shifted(recipe.regular_date(0), -4) }
 }
 
 test "under 30/360, the time to each day near a month's end agrees with the model" {
-  trade = each_month_end_trade()
-  priced = bondyield.price_to_worst(trade.with_daily_calls(), trade.settlement, 0.05, is_open)
+  purchase = each_month_end_purchase()
+  priced = bondyield.price_to_worst(purchase.with_daily_calls(), purchase.settlement, 0.05, is_open)
   for each in priced.endings {
     if 2 < each.ending.date.day < 27 { continue }
 
-    years = trade.recipe.years_to_payment(trade.settlement, each.ending.date)
+    years = purchase.recipe.years_to_payment(purchase.settlement, each.ending.date)
     expect agrees(each.clean_price, 100.0 / 1.0125.pow(4.0 * years))
   }
 }
 
 // The rest of these tests don't use the model's times.
-fn Trade.expect_time_to_move_forward(self) {
+fn Purchase.expect_time_to_move_forward(self) {
   prices = prices_to_endings(@with_daily_calls(), @settlement)
   for i in 1..prices.size { expect prices[i] <= prices[i - 1] }
 }
 
-test "a later payment is never less time away than an earlier one" (recipe: TradeRecipe) {
-  recipe.trade().expect_time_to_move_forward()
+test "a later payment is never less time away than an earlier one" (recipe: PurchaseRecipe) {
+  recipe.purchase().expect_time_to_move_forward()
 }
 
-test "time moves forward across month ends" { each_month_end_trade().expect_time_to_move_forward() }
+test "time moves forward across month ends" {
+  each_month_end_purchase().expect_time_to_move_forward()
+}
 
 // The twin has the same coupon cycle, and only regular periods, from before issue to past maturity.
-fn Trade.expect_odd_periods_not_to_matter(self) {
+fn Purchase.expect_odd_periods_not_to_matter(self) {
   terms = Terms { ..@with_daily_calls(), coupon_rate: 0.0 }
   twin = Terms {
     ..terms,
@@ -975,10 +996,12 @@ fn Trade.expect_odd_periods_not_to_matter(self) {
   for i, price in prices_to_endings(terms, @settlement) { expect price == twin_prices[i] }
 }
 
-test "a zero-coupon bond's odd periods don't change the time to any payment" (recipe: TradeRecipe) {
-  recipe.trade().expect_odd_periods_not_to_matter()
+test "a zero-coupon bond's odd periods don't change the time to any payment" (
+  recipe: PurchaseRecipe,
+) {
+  recipe.purchase().expect_odd_periods_not_to_matter()
 }
 
 test "nor do those that end near a month's end" {
-  each_month_end_trade().expect_odd_periods_not_to_matter()
+  each_month_end_purchase().expect_odd_periods_not_to_matter()
 }
