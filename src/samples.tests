@@ -7,6 +7,11 @@ pub fn on(text: Str) -> Date { Date.parse(text) else panic("{text} isn't a date"
 
 pub fn is_near(a: F64, b: F64, within: F64 = 1e-12) -> Bool { (a - b).abs() <= within }
 
+// Compares ten digits of a large number, or ten places of a small one.
+pub fn agrees(a: F64, b: F64) -> Bool {
+  if b.is_finite() { (a - b).abs() <= 1e-10 * max(1.0, b.abs()) } else { a == b }
+}
+
 // A 5% semiannual bond on actual/actual.
 pub fn bond(issue: Str, maturity: Str) -> Terms {
   Terms {
