@@ -1,4 +1,4 @@
-import ./src/samples { bond, is_near, on }
+import ./src/samples { bond, is_near, on, unrolled }
 
 test "payments are rolled, and the periods still end on the maturity date" {
   holidays = Set.of([on("2027-11-15")])
@@ -54,8 +54,7 @@ test "each day count sets the size of a short, a regular and a long coupon" {
     (DayCount.actual_actual, [61.0 / 362.0, 0.5, 0.5 + 61.0 / 368.0]),
   )
   terms = Terms {
-    ..bond("2027-03-15", "2028-07-15"),
-    day_count: convention,
+    ..bond("2027-03-15", "2028-07-15", 0.05, convention),
     last_coupon: on("2027-11-15"),
   }
 
@@ -78,7 +77,7 @@ test "interest accrues by each day count" {
     (DayCount.actual_365, 77, 184, 5.0 * 77.0 / 365.0),
     (DayCount.actual_actual, 77, 184, 2.5 * 77.0 / 184.0),
   )
-  terms = Terms { ..bond("2026-11-15", "2030-11-15"), day_count: convention }
+  terms = bond("2026-11-15", "2030-11-15", 0.05, convention)
   owed = accrued(terms, on("2027-07-31"), is_weekday)
   expect owed.period.start == on("2027-05-15")
   expect owed.days == days and owed.days_in_period == days_in_period
@@ -98,19 +97,14 @@ test "a bond settles from its issue date to the day before maturity" {
   expect accrued(terms, on(each("2026-11-14", "2030-11-15")), is_weekday) fails :not_outstanding(_)
 }
 
-// Published prices and yields take no notice of weekends.
-fn quoted_bond(issue: Str, maturity: Str, coupon_rate: F64, convention: DayCount) -> Terms {
-  Terms { ..bond(issue, maturity), coupon_rate, day_count: convention, roll: :unadjusted }
-}
-
 test "prices match the Treasury's example in 31 CFR 356, and Excel's for PRICE and ODDFPRICE" {
-  treasury = quoted_bond("1990-05-15", "2020-05-15", 0.0875, :actual_actual)
+  treasury = unrolled(bond("1990-05-15", "2020-05-15", 0.0875, :actual_actual))
   expect price_at_yield(treasury, on("1990-05-15"), 0.0884, is_weekday).to_fixed(6) == "99.057893"
 
-  regular = quoted_bond("2007-11-15", "2017-11-15", 0.0575, :thirty_360)
+  regular = unrolled(bond("2007-11-15", "2017-11-15", 0.0575, :thirty_360))
   expect price_at_yield(regular, on("2008-02-15"), 0.065, is_weekday).to_fixed(5) == "94.63436"
 
-  short_first = quoted_bond("2008-10-15", "2021-03-01", 0.0785, :actual_actual)
+  short_first = unrolled(bond("2008-10-15", "2021-03-01", 0.0785, :actual_actual))
   expect price_at_yield(short_first, on("2008-11-11"), 0.0625, is_weekday).to_fixed(4) == "113.5977"
 }
 
@@ -160,7 +154,7 @@ test "a yield or a redemption that the formula can't use is refused" {
 }
 
 test "a redemption has to be above zero, however slightly" {
-  terms = quoted_bond("2027-01-15", "2028-01-15", 0.0, :thirty_360)
+  terms = unrolled(bond("2027-01-15", "2028-01-15", 0.0, :thirty_360))
   day = on("2027-01-15")
   expect price_at_yield(Terms { ..terms, redemption: 1e-300 }, day, 0.0, is_weekday) == 1e-300
   expect analyze(
@@ -180,7 +174,7 @@ test "at each frequency, yields stop just above -100% for a period" {
 }
 
 test "even a tiny coupon counts toward the price" {
-  terms = quoted_bond("2027-01-15", "2028-01-15", 1e-12, :thirty_360)
+  terms = unrolled(bond("2027-01-15", "2028-01-15", 1e-12, :thirty_360))
   expect is_near(price_at_yield(terms, on("2027-01-15"), 0.0, is_weekday), 100.0 + 1e-10)
 }
 
@@ -195,15 +189,15 @@ fn reach_of(terms: Terms, settlement: Str, price: F64) -> Reach {
 }
 
 test "yields match Excel's examples for YIELD and ODDFYIELD" {
-  regular = quoted_bond("2007-11-15", "2016-11-15", 0.0575, :thirty_360)
+  regular = unrolled(bond("2007-11-15", "2016-11-15", 0.0575, :thirty_360))
   expect yield_of(regular, "2008-02-15", 95.04287).to_fixed(7) == "0.0650000"
 
-  short_first = quoted_bond("2008-10-15", "2021-03-01", 0.0575, :thirty_360)
+  short_first = unrolled(bond("2008-10-15", "2021-03-01", 0.0575, :thirty_360))
   expect yield_of(short_first, "2008-11-11", 84.5).to_fixed(4) == "0.0772"
 }
 
 test "a bond at par on a coupon date yields its coupon" {
-  terms = quoted_bond("2027-02-28", "2057-02-28", 0.05, each(:thirty_360, :actual_actual))
+  terms = unrolled(bond("2027-02-28", "2057-02-28", 0.05, each(:thirty_360, :actual_actual)))
   expect is_near(
     yield_of(Terms { ..terms, frequency: each(Frequency.all) }, "2030-02-28", 100.0),
     0.05,
@@ -211,14 +205,14 @@ test "a bond at par on a coupon date yields its coupon" {
 }
 
 test "a yield can be zero, negative or enormous" {
-  zero_coupon = quoted_bond("2027-01-15", "2028-01-15", 0.0, :actual_actual)
+  zero_coupon = unrolled(bond("2027-01-15", "2028-01-15", 0.0, :actual_actual))
   expect is_near(yield_of(zero_coupon, "2027-07-15", 100.0), 0.0)
   expect is_near(yield_of(zero_coupon, "2027-07-15", 125.0), -0.4)
   expect is_near(yield_of(zero_coupon, "2028-01-14", 50.0) / 2.0.powi(185), 1.0)
 }
 
 test "a price that's too high or too low is refused, with the range that could be reached" {
-  terms = quoted_bond("2027-01-15", "2028-01-15", 0.0, :actual_actual)
+  terms = unrolled(bond("2027-01-15", "2028-01-15", 0.0, :actual_actual))
   price = each(1.0, 150.0)
   reach = reach_of(terms, "2028-01-14", price)
 
@@ -230,7 +224,7 @@ test "a price that's too high or too low is refused, with the range that could b
 }
 
 test "the tolerance counts at the bottom of the range, as it does at the top" {
-  terms = quoted_bond("2027-01-15", "2028-01-15", 0.0, :actual_actual)
+  terms = unrolled(bond("2027-01-15", "2028-01-15", 0.0, :actual_actual))
   day = on("2028-01-14")
   lowest = price_at_yield(terms, day, F64.max_value(), is_weekday)
   found = yield_of(terms, "2028-01-14", each(lowest, lowest - 0.999e-9))
@@ -239,7 +233,7 @@ test "the tolerance counts at the bottom of the range, as it does at the top" {
 }
 
 test "a bond that costs nothing in all has no yield" {
-  terms = quoted_bond("2027-01-15", "2057-01-15", 0.0, :thirty_360)
+  terms = unrolled(bond("2027-01-15", "2057-01-15", 0.0, :thirty_360))
   expect reach_of(terms, "2027-04-15", 0.0)
     == Reach { lowest: 0.0, highest: F64.infinity(), nearest: 0.0 }
   expect reach_of(Terms { ..terms, coupon_rate: 0.04 }, "2027-04-15", -5.0).lowest == -1.0
@@ -254,12 +248,12 @@ test "nor has one that costs no more than the coupon that it pays at once" {
 }
 
 test "a price that's only just above the bottom of the range has a yield" {
-  terms = quoted_bond("2027-01-15", "2028-01-15", 0.0, :thirty_360)
+  terms = unrolled(bond("2027-01-15", "2028-01-15", 0.0, :thirty_360))
   expect is_near(yield_of(terms, "2027-01-15", 1e-38) / 2e20, 1.0)
 }
 
 test "a price between those of two neighboring yields needs a tolerance that covers the gap" {
-  terms = quoted_bond("2027-01-15", "2028-01-15", 0.0, :actual_actual)
+  terms = unrolled(bond("2027-01-15", "2028-01-15", 0.0, :actual_actual))
   reach = reach_of(terms, "2028-01-14", 121.0)
   expect reach.lowest < 121.0 < reach.highest and is_near(reach.nearest, 121.0, 0.1)
 
@@ -271,7 +265,7 @@ test "a price between those of two neighboring yields needs a tolerance that cov
 }
 
 test "of two neighboring yields, the one that's nearer in price is chosen" {
-  terms = quoted_bond("2027-01-15", "2028-01-15", 0.0, :actual_actual)
+  terms = unrolled(bond("2027-01-15", "2028-01-15", 0.0, :actual_actual))
   day = on("2028-01-14")
 
   // Just above -200%, one step between floats moves the price by about 0.1.
@@ -285,7 +279,7 @@ test "of two neighboring yields, the one that's nearer in price is chosen" {
 }
 
 test "the tolerance is 1e-9 unless it's given" {
-  terms = quoted_bond("2027-01-15", "2028-01-15", 0.0, :actual_actual)
+  terms = unrolled(bond("2027-01-15", "2028-01-15", 0.0, :actual_actual))
   highest = reach_of(terms, "2028-01-14", 150.0).highest
   expect yield_of(terms, "2028-01-14", highest + 0.999e-9) succeeds
   expect yield_of(terms, "2028-01-14", highest + 1.001e-9) fails :no_yield(_)
@@ -306,7 +300,7 @@ test "a tolerance below zero is refused" {
 }
 
 test "with no time left, the price doesn't decide a yield" {
-  terms = quoted_bond("2027-01-31", "2027-07-31", 0.05, :thirty_360)
+  terms = unrolled(bond("2027-01-31", "2027-07-31", 0.05, :thirty_360))
   expect yield_of(terms, "2027-07-30", 100.0) fails :any_yield_fits
   expect reach_of(terms, "2027-07-30", each(99.0, 101.0))
     == Reach { lowest: 100.0, highest: 100.0, nearest: 100.0 }
@@ -333,13 +327,13 @@ fn analyze_at_yield(terms: Terms, settlement: Str, yield: F64) -> Analysis {
 }
 
 test "modified duration matches Excel's example for MDURATION" {
-  terms = quoted_bond("2008-01-01", "2016-01-01", 0.08, :actual_actual)
+  terms = unrolled(bond("2008-01-01", "2016-01-01", 0.08, :actual_actual))
   expect analyze_at_yield(terms, "2008-01-01", 0.09).modified_duration.to_fixed(3) == "5.736"
 }
 
 // Bumped prices couldn't get this close.
 test "a zero-coupon bond's duration and convexity match their closed forms to 12 places" {
-  terms = quoted_bond("2027-01-15", "2037-01-15", 0.0, :thirty_360)
+  terms = unrolled(bond("2027-01-15", "2037-01-15", 0.0, :thirty_360))
   yield = each(-0.01, 0.0, 0.06, 0.5)
   analysis = analyze_at_yield(terms, "2027-04-15", yield)
   growth = 1.0 + yield / 2.0
@@ -348,16 +342,12 @@ test "a zero-coupon bond's duration and convexity match their closed forms to 12
 }
 
 test "duration and convexity are right even if the price's derivatives wouldn't fit in a float" {
-  terms = quoted_bond("2027-01-15", "2057-01-15", 0.0, :thirty_360)
+  terms = unrolled(bond("2027-01-15", "2057-01-15", 0.0, :thirty_360))
   price = each(1e-320, 1e-315, 1e298, 1e305)
   analysis = analyze(terms, on("2027-01-15"), price, is_weekday, tolerance: price * 1e-5 + 1e-9)
   growth = 1.0 + analysis.yield_to_maturity / 2.0
   expect is_near(analysis.modified_duration * growth, 30.0)
   expect is_near(analysis.convexity * growth * growth, 30.0 * 30.5, 1e-10)
-}
-
-fn six_percent(issue: Str, maturity: Str) -> Terms {
-  Terms { ..bond(issue, maturity), coupon_rate: 0.06, day_count: :thirty_360 }
 }
 
 // Each period's end, before rolling, and its coupon.
@@ -367,12 +357,13 @@ fn coupons(terms: Terms) -> List<Text> {
 }
 
 test "a bond from August 28 to February 28 pays on the 28th" {
-  expect coupons(six_percent("2027-08-28", "2030-02-28"))
+  expect coupons(bond("2027-08-28", "2030-02-28", 0.06, :thirty_360))
     == ["2028-02-28 3", "2028-08-28 3", "2029-02-28 3", "2029-08-28 3", "2030-02-28 3"]
 }
 
 test "a trade accrues and is valued from the day that the issue date shows" {
-  analysis = analyze(six_percent("2027-08-28", "2030-02-28"), on("2028-08-29"), 99.0, is_weekday)
+  analysis =
+    analyze(bond("2027-08-28", "2030-02-28", 0.06, :thirty_360), on("2028-08-29"), 99.0, is_weekday)
   expect analysis.accrued.interest.to_fixed(6) == "0.016667"
   expect analysis.accrued.days == 1 and analysis.accrued.days_in_period == 180
   expect analysis.yield_to_maturity.to_fixed(6) == "0.067130"
@@ -381,7 +372,7 @@ test "a trade accrues and is valued from the day that the issue date shows" {
 }
 
 test "a bond from December 30 to June 30 pays on the 30th, unless coupon_day says otherwise" {
-  terms = six_percent("2026-12-30", "2029-06-30")
+  terms = bond("2026-12-30", "2029-06-30", 0.06, :thirty_360)
   expect coupons(terms)
     == ["2027-06-30 3", "2027-12-30 3", "2028-06-30 3", "2028-12-30 3", "2029-06-30 3"]
   expect accrued(terms, on("2027-12-30"), is_weekday).interest == 0.0
@@ -391,20 +382,22 @@ test "a bond from December 30 to June 30 pays on the 30th, unless coupon_day say
 }
 
 test "an annual bond that's issued on February 28 of a leap year pays on the 28th" {
-  terms = six_percent("2028-02-28", "2031-02-28")
-  expect coupons(Terms { ..terms, frequency: :annual, day_count: :actual_actual })
+  terms = bond("2028-02-28", "2031-02-28", 0.06, :actual_actual)
+  expect coupons(Terms { ..terms, frequency: :annual })
     == ["2029-02-28 6", "2030-02-28 6", "2031-02-28 6"]
 }
 
 test "a quarterly bond from May 30 to November 30 pays on the 30th, or at February's end" {
   ends = ["2027-08-30", "2027-11-30", "2028-02-29", "2028-05-30", "2028-08-30", "2028-11-30"]
-  expect coupons(Terms { ..six_percent("2027-05-30", "2028-11-30"), frequency: :quarterly })
-    == ends.map(end => "{end} 1.5")
+  expect coupons(Terms {
+    ..bond("2027-05-30", "2028-11-30", 0.06, :thirty_360),
+    frequency: :quarterly,
+  }) == ends.map(end => "{end} 1.5")
 }
 
 test "the issue date shows the day if first_coupon and last_coupon are both month ends" {
   terms = Terms {
-    ..six_percent("2026-12-30", "2028-09-15"),
+    ..bond("2026-12-30", "2028-09-15", 0.06, :thirty_360),
     first_coupon: on("2027-06-30"),
     last_coupon: on("2028-06-30"),
   }
@@ -413,18 +406,18 @@ test "the issue date shows the day if first_coupon and last_coupon are both mont
 }
 
 test "if the issue date fits several days too, the bond pays at month ends" {
-  expect coupons(six_percent("2027-02-28", "2029-02-28"))
+  expect coupons(bond("2027-02-28", "2029-02-28", 0.06, :thirty_360))
     == ["2027-08-31 3", "2028-02-29 3", "2028-08-31 3", "2029-02-28 3"]
 }
 
 test "an issue date that isn't in a coupon month shows nothing" {
-  expect coupons(six_percent("2026-10-30", "2028-06-30"))
+  expect coupons(bond("2026-10-30", "2028-06-30", 0.06, :thirty_360))
     == ["2026-12-31 1", "2027-06-30 3", "2027-12-31 3", "2028-06-30 3"]
 }
 
 test "nor does one whose day doesn't fit first_coupon" {
   expect coupons(Terms {
-    ..six_percent("2027-08-28", "2029-02-28"),
+    ..bond("2027-08-28", "2029-02-28", 0.06, :thirty_360),
     first_coupon: on("2028-02-29"),
   }) == ["2028-02-29 3.016667", "2028-08-31 3", "2029-02-28 3"]
 }

@@ -7,9 +7,7 @@ import /src/samples { bond, on, step_callable }
 
 fn turned_on(terms: Terms) -> Terms { Terms { ..terms, accrues_through_settlement: true } }
 
-fn ten_year() -> Terms {
-  Terms { ..bond("2026-11-15", "2036-11-15"), coupon_rate: 0.045 }
-}
+fn ten_year() -> Terms { bond("2026-11-15", "2036-11-15", 0.045) }
 
 // The days and the interest, with the settlement day included.
 fn owed(terms: Terms, settlement: Str) -> Text {
@@ -59,13 +57,7 @@ test "in a long period, the day earns its share of the regular period that it's 
 }
 
 test "the day is accrued under actual/360 and actual/365" {
-  terms = Terms {
-    ..bond("2026-12-10", "2029-12-10"),
-    coupon_rate: 0.06,
-    frequency: :quarterly,
-    day_count: :actual_360,
-  }
-
+  terms = Terms { ..bond("2026-12-10", "2029-12-10", 0.06, :actual_360), frequency: :quarterly }
   expect owed(terms, "2027-01-08") == "30 of 90, 0.500000"
   expect owed(Terms { ..terms, day_count: :actual_365 }, "2027-01-08") == "30 of 90, 0.493151"
   expect analyze(turned_on(terms), on("2027-01-08"), 100.0, is_weekday).yield_to_maturity
@@ -101,7 +93,7 @@ test "a zero-coupon bond accrues the day, and keeps its yield" {
 
 // This bond earns 0.01 for each day that's counted.
 fn thirty_360(issue: Str, maturity: Str, settlement: Str) -> Text {
-  owed(Terms { ..bond(issue, maturity), coupon_rate: 0.036, day_count: :thirty_360 }, settlement)
+  owed(bond(issue, maturity, 0.036, :thirty_360), settlement)
 }
 
 test thirty_360 {

@@ -3,11 +3,7 @@
 import bondyield {
   Terms, accrued, analyze, is_weekday, price_at_yield, price_to_worst, yield_to_worst,
 }
-import /src/samples { bond, call_on, is_near, on }
-
-fn paying(coupon_rate: F64, issue: Str, maturity: Str) -> Terms {
-  Terms { ..bond(issue, maturity), coupon_rate, day_count: :thirty_360 }
-}
+import /src/samples { bond, call_on, is_near, on, unrolled }
 
 fn yield_at(price: F64, terms: Terms, settlement: Str) -> Text {
   analyze(terms, on(settlement), price, is_weekday).yield_to_maturity.to_fixed(6)
@@ -27,7 +23,7 @@ fn worst_of(terms: Terms, settlement: Str) -> Text {
 
 fn callable_in_march(coupon_rate: F64, issue: Str) -> Terms {
   Terms {
-    ..paying(coupon_rate, issue, "2031-08-31"),
+    ..bond(issue, "2031-08-31", coupon_rate, :thirty_360),
     calls: [call_on("2027-03-01", 100.0), call_on("2027-03-02", 100.0)],
   }
 }
@@ -46,7 +42,7 @@ test "so are those of a bond with a coupon, which counts its own periods" {
 
 test "a payment that's rolled into the next period is counted from that period's start" {
   terms = Terms {
-    ..paying(0.0, "2026-08-29", "2031-08-29"),
+    ..bond("2026-08-29", "2031-08-29", 0.0, :thirty_360),
     frequency: :quarterly,
     calls: [call_on("2027-05-31", 100.0), call_on("2027-06-01", 100.0)],
   }
@@ -58,17 +54,23 @@ test "a payment that's rolled into the next period is counted from that period's
 }
 
 test "a zero-coupon bond's yield doesn't move with its issue date, though its accrued days do" {
-  expect yield_at(97.0, paying(0.0, each("2026-08-31", "2026-10-15"), "2027-08-31"), "2027-01-08")
-    == "0.047827"
-  expect yield_at(97.0, paying(0.0, each("2026-06-30", "2026-10-15"), "2027-06-30"), "2026-11-10")
-    == "0.048248"
+  expect yield_at(
+    97.0,
+    bond(each("2026-08-31", "2026-10-15"), "2027-08-31", 0.0, :thirty_360),
+    "2027-01-08",
+  ) == "0.047827"
+  expect yield_at(
+    97.0,
+    bond(each("2026-06-30", "2026-10-15"), "2027-06-30", 0.0, :thirty_360),
+    "2026-11-10",
+  ) == "0.048248"
 
-  owed = accrued(paying(0.0, "2026-10-15", "2027-08-31"), on("2027-01-08"), is_weekday)
+  owed = accrued(bond("2026-10-15", "2027-08-31", 0.0, :thirty_360), on("2027-01-08"), is_weekday)
   expect owed.days == 83 and owed.days_in_period == 133
 }
 
 test "a coupon that's rolled out of February is a day further away, and not three" {
-  terms = paying(0.06, "2026-10-15", "2028-08-31")
+  terms = bond("2026-10-15", "2028-08-31", 0.06, :thirty_360)
   expect yield_at(100.0, terms, "2027-01-08") == "0.059981"
 
   payments = [(6.0 * 133.0 / 360.0, 51.0), (3.0, 230.0), (3.0, 410.0), (103.0, 590.0)]
@@ -81,7 +83,7 @@ test "a coupon that's rolled out of February is a day further away, and not thre
 test "a zero-coupon bond's regular periods may reach outside the years 0 to 9999" {
   (issue, maturity, days) =
     each(("0000-01-10", "0000-08-31", 230.0), ("9999-10-10", "9999-12-31", 80.0))
-  terms = Terms { ..paying(0.0, issue, maturity), frequency: :annual, roll: :unadjusted }
+  terms = Terms { ..bond(issue, maturity, 0.0, :thirty_360), frequency: :annual, roll: :unadjusted }
   expect is_near(
     price_at_yield(terms, terms.issue, 0.05, is_weekday),
     100.0 / 1.05.pow(days / 360.0),
@@ -89,10 +91,10 @@ test "a zero-coupon bond's regular periods may reach outside the years 0 to 9999
 }
 
 test "a coupon that isn't rolled is its period's days away, less those before settlement" {
-  unrolled = Terms { ..paying(0.06, "2026-10-15", "2028-08-31"), roll: :unadjusted }
-  expect yield_at(100.0, unrolled, "2027-01-08") == "0.059984"
+  odd_first = unrolled(bond("2026-10-15", "2028-08-31", 0.06, :thirty_360))
+  expect yield_at(100.0, odd_first, "2027-01-08") == "0.059984"
 
-  terms = paying(0.06, "2027-01-15", "2027-07-15")
+  terms = bond("2027-01-15", "2027-07-15", 0.06, :thirty_360)
   expect yield_at(100.0, terms, "2027-03-31") == "0.059619"
   expect is_near(
     price_at_yield(terms, on("2027-03-31"), 0.05, is_weekday),

@@ -4,7 +4,7 @@ import bondyield {
   Call, Problem, Terms, YieldToWorst, analyze, is_weekday, price_at_yield, price_to_worst,
   yield_to_worst,
 }
-import /src/samples { bond, call_from, call_on, is_near, on, par_callable, step_callable }
+import /src/samples { bond, call_from, call_on, is_near, on, par_callable, step_callable, unrolled }
 
 fn bought(terms: Terms, settlement: Str, price: F64) -> YieldToWorst {
   yield_to_worst(terms, on(settlement), price, is_weekday)
@@ -57,9 +57,7 @@ fn dates_of(found: YieldToWorst) -> List<Text> { found.endings.map(each => "{eac
 
 fn rising_zero() -> Terms {
   Terms {
-    ..bond("2024-03-15", "2034-03-15"),
-    coupon_rate: 0.0,
-    day_count: :thirty_360,
+    ..bond("2024-03-15", "2034-03-15", 0.0, :thirty_360),
     calls: [
       call_from("2027-03-15", 70.0),
       call_from("2028-03-15", 75.0),
@@ -90,8 +88,7 @@ test "a call's last day needs notice too, and is listed once if it's also the fi
 
 fn redeemed_above_par() -> Terms {
   Terms {
-    ..bond("2026-06-15", "2029-06-15"),
-    coupon_rate: 0.04,
+    ..bond("2026-06-15", "2029-06-15", 0.04),
     redemption: 105.0,
     calls: [call_from("2028-06-15", 100.0)],
   }
@@ -128,17 +125,13 @@ test "a call for one date counts with exactly 30 days' notice, and not with 29" 
 }
 
 test "of endings that tie in yield, the latest is the worst" {
-  found = bought(Terms { ..par_callable(), roll: :unadjusted }, "2027-06-01", 100.0)
+  found = bought(unrolled(par_callable()), "2027-06-01", 100.0)
   expect yields(found) == List<Text>.filled(21, "0.050000")
   expect worst_of(found) == "2044-06-01 0.050000" and risk_of(found) == "11.3619 167.9434"
 }
 
 test "a call can be paid on the same day as a coupon" {
-  terms = Terms {
-    ..bond("2026-05-15", "2036-05-15"),
-    coupon_rate: 0.045,
-    calls: [call_on("2027-05-16", 101.0)],
-  }
+  terms = Terms { ..bond("2026-05-15", "2036-05-15", 0.045), calls: [call_on("2027-05-16", 101.0)] }
 
   coupon = bondyield.coupon_schedule(terms, is_weekday)[1]
   expect coupon.payment_date == on("2027-05-17") and is_near(coupon.coupon, 2.25)
@@ -152,10 +145,8 @@ test "a call can be paid on the same day as a coupon" {
 
 fn callable_tomorrow() -> Terms {
   Terms {
-    ..bond("2025-01-04", "2032-01-04"),
-    coupon_rate: 0.06,
+    ..bond("2025-01-04", "2032-01-04", 0.06, :actual_365),
     frequency: :annual,
-    day_count: :actual_365,
     calls: [call_from("2026-01-04", 100.0)],
     notice_days: 0,
   }
@@ -251,7 +242,7 @@ test "the price to worst is to the first call at a low yield, and to maturity at
 }
 
 test "of endings that tie in price, the latest is the worst" {
-  terms = Terms { ..par_callable(), roll: :unadjusted }
+  terms = unrolled(par_callable())
   priced = price_to_worst(terms, on("2027-06-01"), 0.05, is_weekday)
   expect priced.clean_price.to_fixed(6) == "100.000000" and priced.worst.date == terms.maturity
 }
@@ -273,8 +264,7 @@ test "prices tie within the tolerance, which is 1e-9 unless it's given, and the 
 // Counted from February 28 under 30/360, the call's payment would come before settlement.
 test "a call that's paid with a coupon is discounted for the same time" {
   terms = Terms {
-    ..bond("2025-10-15", "2027-08-31"),
-    day_count: :thirty_360,
+    ..bond("2025-10-15", "2027-08-31", 0.05, :thirty_360),
     roll: :preceding,
     calls: [call_on("2026-03-01", 100.0)],
     notice_days: 0,
