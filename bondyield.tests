@@ -1,4 +1,5 @@
 import ./src/samples { bond, is_near, on, unrolled }
+import ./tests/requests { yield_of }
 
 test "payments are rolled, and the periods still end on the maturity date" {
   holidays = Set.of([on("2027-11-15")])
@@ -176,10 +177,6 @@ test "at each frequency, yields stop just above -100% for a period" {
 test "even a tiny coupon counts toward the price" {
   terms = unrolled(bond("2027-01-15", "2028-01-15", 1e-12, :thirty_360))
   expect is_near(price_at_yield(terms, on("2027-01-15"), 0.0, is_weekday), 100.0 + 1e-10)
-}
-
-fn yield_of(terms: Terms, settlement: Str, price: F64) -> F64 {
-  analyze(terms, on(settlement), price, is_weekday).yield_to_maturity
 }
 
 // Returns the range that's reported for a price that has no yield.

@@ -1,7 +1,6 @@
+import /bondyield { is_weekday }
 import ./samples { call_from, call_on, is_near, on, step_callable }
 import ./schedule { periods_of }
-
-fn is_weekday(date: Date) -> Bool { date.weekday() <= 5 }
 
 fn endings(terms: Terms, settlement: Str) -> List<Ending> {
   endings_of(terms, periods_of(terms, is_weekday), on(settlement), is_weekday)

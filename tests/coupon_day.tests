@@ -3,6 +3,7 @@
 
 import bondyield { Call, DayCount, Frequency, Roll, Terms, is_weekday }
 import time { Date }
+import ./requests { answers_to_maturity }
 
 fn is_regular(terms: Terms, date: Date, day: Int) -> Bool {
   last = terms.last_coupon else terms.maturity
@@ -28,11 +29,7 @@ fn answers(terms: Terms, settlement: Date) -> List<Text> {
     calls: [Call { date: settlement, price: 100.0, is_continuous: true }],
   }
 
-  [
-    "{bondyield.coupon_schedule(terms, is_weekday)}" catch problem { "{problem}" },
-    "{bondyield.accrued(terms, settlement, is_weekday)}" catch problem { "{problem}" },
-    "{bondyield.price_at_yield(terms, settlement, 0.07, is_weekday)}" catch problem { "{problem}" },
-    "{bondyield.analyze(terms, settlement, 99.0, is_weekday)}" catch problem { "{problem}" },
+  answers_to_maturity(terms, settlement, is_weekday) + [
     "{bondyield.price_to_worst(callable, settlement, 0.07, is_weekday)}" catch problem {
       "{problem}"
     },

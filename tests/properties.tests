@@ -8,6 +8,7 @@ import ./generators {
   CallPrice, CallableRecipe, PurchaseRecipe, each_month_end_purchase, with_daily_calls,
 }
 import ./model { BasisPoints, Bond, Purchase, Repayment, is_open, shifted }
+import ./requests { answers_to_maturity }
 
 test "a buyer never pays more accrued interest than the coupon that they'll get" (bond: Bond) {
   terms = bond.terms()
@@ -155,16 +156,6 @@ test "with no calls, the answers to worst are exactly those to maturity" (
     == bondyield.price_at_yield(terms, settlement, found.yield, is_open)
 }
 
-// What the four requests to maturity return or fail with.
-fn answers_to_maturity(terms: Terms, settlement: Date) -> List<Text> {
-  [
-    "{bondyield.coupon_schedule(terms, is_open)}",
-    "{bondyield.accrued(terms, settlement, is_open)}",
-    "{bondyield.price_at_yield(terms, settlement, 0.07, is_open)}",
-    "{bondyield.analyze(terms, settlement, 99.0, is_open)}" catch problem { "{problem}" },
-  ]
-}
-
 test "the requests to maturity ignore any calls and any notice period" (
   recipe: PurchaseRecipe,
   calls: List<Call>,
@@ -172,8 +163,8 @@ test "the requests to maturity ignore any calls and any notice period" (
 ) {
   purchase = recipe.purchase()
   terms = purchase.terms()
-  expect answers_to_maturity(Terms { ..terms, calls, notice_days }, purchase.settlement)
-    == answers_to_maturity(terms, purchase.settlement)
+  expect answers_to_maturity(Terms { ..terms, calls, notice_days }, purchase.settlement, is_open)
+    == answers_to_maturity(terms, purchase.settlement, is_open)
 }
 
 test "accruing through settlement takes the extra interest off each price, and moves nothing else" (

@@ -1,24 +1,13 @@
 // Worked examples of the time to a payment under 30/360.
 
-import bondyield {
-  Terms, accrued, analyze, is_weekday, price_at_yield, price_to_worst, yield_to_worst,
-}
+import bondyield { Terms, accrued, is_weekday, price_at_yield, price_to_worst }
 import /src/samples { bond, call_on, is_near, on, unrolled }
-
-fn yield_at(price: F64, terms: Terms, settlement: Str) -> Text {
-  analyze(terms, on(settlement), price, is_weekday).yield_to_maturity.to_fixed(6)
-}
+import ./requests { bought, worst_of, yield_of }
 
 // The prices to the first two endings, at a yield of 5%.
 fn call_prices(terms: Terms, settlement: Str) -> List<Text> {
   priced = price_to_worst(terms, on(settlement), 0.05, is_weekday)
   priced.endings[..2].map(each => each.clean_price.to_fixed(6))
-}
-
-// The worst ending's date and the yield, at a price of 101.
-fn worst_of(terms: Terms, settlement: Str) -> Text {
-  found = yield_to_worst(terms, on(settlement), 101.0, is_weekday)
-  "{found.worst.date} {found.yield.to_fixed(6)}"
 }
 
 fn callable_in_march(coupon_rate: F64, issue: Str) -> Terms {
@@ -31,13 +20,13 @@ fn callable_in_march(coupon_rate: F64, issue: Str) -> Terms {
 test "a zero-coupon bond's calls are a day apart, even after an odd period that ends in February" {
   terms = callable_in_march(0.0, each("2026-10-15", "2026-08-31"))
   expect call_prices(terms, "2027-01-29") == ["99.561982", "99.548325"]
-  expect worst_of(terms, "2027-01-29") == "2027-03-01 -0.108866"
+  expect worst_of(bought(terms, "2027-01-29", 101.0)) == "2027-03-01 -0.108866"
 }
 
 test "so are those of a bond with a coupon, which counts its own periods" {
   terms = callable_in_march(0.05, "2026-10-15")
   expect call_prices(terms, "2027-01-29") == ["99.998325", "99.998492"]
-  expect worst_of(terms, "2027-01-29") == "2027-03-01 -0.067364"
+  expect worst_of(bought(terms, "2027-01-29", 101.0)) == "2027-03-01 -0.067364"
 }
 
 test "a payment that's rolled into the next period is counted from that period's start" {
@@ -50,20 +39,15 @@ test "a payment that's rolled into the next period is counted from that period's
   owed = accrued(terms, on("2027-04-15"), is_weekday)
   expect owed.days == 47 and owed.days_in_period == 90
   expect call_prices(terms, "2027-04-15") == ["99.380799", "99.380799"]
-  expect worst_of(terms, "2027-04-15") == "2027-06-01 -0.078816"
+  expect worst_of(bought(terms, "2027-04-15", 101.0)) == "2027-06-01 -0.078816"
 }
 
 test "a zero-coupon bond's yield doesn't move with its issue date, though its accrued days do" {
-  expect yield_at(
-    97.0,
-    bond(each("2026-08-31", "2026-10-15"), "2027-08-31", 0.0, :thirty_360),
-    "2027-01-08",
-  ) == "0.047827"
-  expect yield_at(
-    97.0,
-    bond(each("2026-06-30", "2026-10-15"), "2027-06-30", 0.0, :thirty_360),
-    "2026-11-10",
-  ) == "0.048248"
+  in_august = bond(each("2026-08-31", "2026-10-15"), "2027-08-31", 0.0, :thirty_360)
+  expect yield_of(in_august, "2027-01-08", 97.0).to_fixed(6) == "0.047827"
+
+  in_june = bond(each("2026-06-30", "2026-10-15"), "2027-06-30", 0.0, :thirty_360)
+  expect yield_of(in_june, "2026-11-10", 97.0).to_fixed(6) == "0.048248"
 
   owed = accrued(bond("2026-10-15", "2027-08-31", 0.0, :thirty_360), on("2027-01-08"), is_weekday)
   expect owed.days == 83 and owed.days_in_period == 133
@@ -71,7 +55,7 @@ test "a zero-coupon bond's yield doesn't move with its issue date, though its ac
 
 test "a coupon that's rolled out of February is a day further away, and not three" {
   terms = bond("2026-10-15", "2028-08-31", 0.06, :thirty_360)
-  expect yield_at(100.0, terms, "2027-01-08") == "0.059981"
+  expect yield_of(terms, "2027-01-08", 100.0).to_fixed(6) == "0.059981"
 
   payments = [(6.0 * 133.0 / 360.0, 51.0), (3.0, 230.0), (3.0, 410.0), (103.0, 590.0)]
   expect is_near(
@@ -92,10 +76,10 @@ test "a zero-coupon bond's regular periods may reach outside the years 0 to 9999
 
 test "a coupon that isn't rolled is its period's days away, less those before settlement" {
   odd_first = unrolled(bond("2026-10-15", "2028-08-31", 0.06, :thirty_360))
-  expect yield_at(100.0, odd_first, "2027-01-08") == "0.059984"
+  expect yield_of(odd_first, "2027-01-08", 100.0).to_fixed(6) == "0.059984"
 
   terms = bond("2027-01-15", "2027-07-15", 0.06, :thirty_360)
-  expect yield_at(100.0, terms, "2027-03-31") == "0.059619"
+  expect yield_of(terms, "2027-03-31", 100.0).to_fixed(6) == "0.059619"
   expect is_near(
     price_at_yield(terms, on("2027-03-31"), 0.05, is_weekday),
     103.0 / 1.025.pow(104.0 / 180.0) - 6.0 * 76.0 / 360.0,

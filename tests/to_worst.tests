@@ -5,17 +5,11 @@ import bondyield {
   yield_to_worst,
 }
 import /src/samples { bond, call_from, call_on, is_near, on, par_callable, step_callable, unrolled }
-
-fn bought(terms: Terms, settlement: Str, price: F64) -> YieldToWorst {
-  yield_to_worst(terms, on(settlement), price, is_weekday)
-}
+import ./requests { bought, worst_of }
 
 fn yields(found: YieldToWorst) -> List<Text> {
   found.endings.map(each => each.outcome.yield()?.to_fixed(6) else "none")
 }
-
-// The worst ending's date, and the yield.
-fn worst_of(found: YieldToWorst) -> Text { "{found.worst.date} {found.yield.to_fixed(6)}" }
 
 // The duration and the convexity.
 fn risk_of(found: YieldToWorst) -> Text {
