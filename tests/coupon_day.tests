@@ -1,16 +1,92 @@
-// Compares terms that leave out `coupon_day` with the same terms that give it. The day is found by
-// trying each one in turn, with none of the package's code.
+// How the coupon day is inferred: worked examples first, and then a comparison of terms that leave
+// out `coupon_day` with the same terms that give it.
 
-import bondyield { Call, DayCount, Frequency, Roll, Terms, is_weekday }
+import bondyield {
+  Call, DayCount, Frequency, Roll, Terms, accrued, analyze, coupon_schedule, is_weekday,
+}
 import time { Date }
+import /src/samples { bond, on }
 import ./requests { answers_to_maturity }
+
+// Each period's end, before rolling, and its coupon.
+fn coupons(terms: Terms) -> List<Text> {
+  coupon_schedule(terms, is_weekday)
+    .map(period => "{period.end} {period.coupon.to_fixed(6).without_trailing_zeros()}")
+}
+
+test "a bond from August 28 to February 28 pays on the 28th" {
+  expect coupons(bond("2027-08-28", "2030-02-28", 0.06, :thirty_360))
+    == ["2028-02-28 3", "2028-08-28 3", "2029-02-28 3", "2029-08-28 3", "2030-02-28 3"]
+}
+
+test "a trade accrues and is valued from the day that the issue date shows" {
+  analysis =
+    analyze(bond("2027-08-28", "2030-02-28", 0.06, :thirty_360), on("2028-08-29"), 99.0, is_weekday)
+  expect analysis.accrued.interest.to_fixed(6) == "0.016667"
+  expect analysis.accrued.days == 1 and analysis.accrued.days_in_period == 180
+  expect analysis.yield_to_maturity.to_fixed(6) == "0.067130"
+  expect analysis.modified_duration.to_fixed(4) == "1.4065"
+  expect analysis.convexity.to_fixed(4) == "2.6910"
+}
+
+test "a bond from December 30 to June 30 pays on the 30th, unless coupon_day says otherwise" {
+  terms = bond("2026-12-30", "2029-06-30", 0.06, :thirty_360)
+  expect coupons(terms)
+    == ["2027-06-30 3", "2027-12-30 3", "2028-06-30 3", "2028-12-30 3", "2029-06-30 3"]
+  expect accrued(terms, on("2027-12-30"), is_weekday).interest == 0.0
+
+  at_month_ends = coupon_schedule(Terms { ..terms, coupon_day: 31 }, is_weekday)
+  expect at_month_ends.size == 6 and at_month_ends[0].end == on("2026-12-31")
+}
+
+test "an annual bond that's issued on February 28 of a leap year pays on the 28th" {
+  terms = bond("2028-02-28", "2031-02-28", 0.06, :actual_actual)
+  expect coupons(Terms { ..terms, frequency: :annual })
+    == ["2029-02-28 6", "2030-02-28 6", "2031-02-28 6"]
+}
+
+test "a quarterly bond from May 30 to November 30 pays on the 30th, or at February's end" {
+  ends = ["2027-08-30", "2027-11-30", "2028-02-29", "2028-05-30", "2028-08-30", "2028-11-30"]
+  expect coupons(Terms {
+    ..bond("2027-05-30", "2028-11-30", 0.06, :thirty_360),
+    frequency: :quarterly,
+  }) == ends.map(end => "{end} 1.5")
+}
+
+test "the issue date shows the day if first_coupon and last_coupon are both month ends" {
+  terms = Terms {
+    ..bond("2026-12-30", "2028-09-15", 0.06, :thirty_360),
+    first_coupon: on("2027-06-30"),
+    last_coupon: on("2028-06-30"),
+  }
+
+  expect coupons(terms) == ["2027-06-30 3", "2027-12-30 3", "2028-06-30 3", "2028-09-15 1.25"]
+}
+
+test "if the issue date fits several days too, the bond pays at month ends" {
+  expect coupons(bond("2027-02-28", "2029-02-28", 0.06, :thirty_360))
+    == ["2027-08-31 3", "2028-02-29 3", "2028-08-31 3", "2029-02-28 3"]
+}
+
+test "an issue date that isn't in a coupon month shows nothing" {
+  expect coupons(bond("2026-10-30", "2028-06-30", 0.06, :thirty_360))
+    == ["2026-12-31 1", "2027-06-30 3", "2027-12-31 3", "2028-06-30 3"]
+}
+
+test "nor does one whose day doesn't fit first_coupon" {
+  expect coupons(Terms {
+    ..bond("2027-08-28", "2029-02-28", 0.06, :thirty_360),
+    first_coupon: on("2028-02-29"),
+  }) == ["2028-02-29 3.016667", "2028-08-31 3", "2029-02-28 3"]
+}
 
 fn is_regular(terms: Terms, date: Date, day: Int) -> Bool {
   last = terms.last_coupon else terms.maturity
   (last.month - date.month) % terms.frequency.months == 0 and date == date.with_day(day)
 }
 
-// Returns none if no day fits the given coupon dates.
+// Tries each day in turn, with none of the package's code. Returns none if no day fits the given
+// coupon dates.
 fn picked_day(terms: Terms) -> time.Day? {
   last = terms.last_coupon else terms.maturity
   fitting = List.filled_by(31, i => i + 1).filter(day => {
@@ -43,7 +119,7 @@ fn expect_as_if_given(terms: Terms, settlement: Date) {
   if picked_day(terms) is some(day) {
     expect answers(terms, settlement) == answers(Terms { ..terms, coupon_day: day }, settlement)
   } else {
-    expect bondyield.coupon_schedule(terms, is_weekday) fails :off_cycle(_)
+    expect coupon_schedule(terms, is_weekday) fails :off_cycle(_)
   }
 }
 
