@@ -220,7 +220,7 @@ test "a price that's too high or too low is refused, with the range that could b
   expect yield_of(terms, "2028-01-14", each(reach.lowest + 1e-6, reach.highest)) succeeds
 }
 
-test "the tolerance counts at the bottom of the range, as it does at the top" {
+test "a price that's within the tolerance below the reachable range has a yield" {
   terms = unrolled(bond("2027-01-15", "2028-01-15", 0.0, :actual_actual))
   day = on("2028-01-14")
   lowest = price_at_yield(terms, day, F64.max_value(), is_weekday)
@@ -236,7 +236,7 @@ test "a bond that costs nothing in all has no yield" {
   expect reach_of(Terms { ..terms, coupon_rate: 0.04 }, "2027-04-15", -5.0).lowest == -1.0
 }
 
-test "nor has one that costs no more than the coupon that it pays at once" {
+test "a bond that costs no more than the coupon that it pays at once has no yield" {
   terms = Terms { ..bond("2026-11-16", "2037-11-16"), roll: :preceding }
   limit = 2.5 - 2.5 * 180.0 / 181.0
   day = on("2027-05-15")
@@ -244,7 +244,7 @@ test "nor has one that costs no more than the coupon that it pays at once" {
   expect analyze(terms, day, limit + 1e-6, is_weekday) succeeds
 }
 
-test "a price that's only just above the bottom of the range has a yield" {
+test "a price that's only just above the lowest reachable one has a yield" {
   terms = unrolled(bond("2027-01-15", "2028-01-15", 0.0, :thirty_360))
   expect is_near(yield_of(terms, "2027-01-15", 1e-38) / 2e20, 1.0)
 }

@@ -37,7 +37,7 @@ test "a closure of several months is crossed, and a modified rule then turns aro
   expect rolled(on("2027-05-15"), roll, date => date.month is not 4..=6) == on(paid)
 }
 
-test "the search stops where dates do" {
+test "the search for a business day stops at the first and the last date" {
   expect rolled(on("9999-12-01"), :following, _ => false) is none
   expect rolled(on("0000-02-01"), :preceding, _ => false) is none
 }

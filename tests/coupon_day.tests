@@ -63,17 +63,17 @@ test "the issue date shows the day if first_coupon and last_coupon are both mont
   expect coupons(terms) == ["2027-06-30 3", "2027-12-30 3", "2028-06-30 3", "2028-09-15 1.25"]
 }
 
-test "if the issue date fits several days too, the bond pays at month ends" {
+test "if the issue date and maturity both fit several days, the bond pays at month ends" {
   expect coupons(bond("2027-02-28", "2029-02-28", 0.06, :thirty_360))
     == ["2027-08-31 3", "2028-02-29 3", "2028-08-31 3", "2029-02-28 3"]
 }
 
-test "an issue date that isn't in a coupon month shows nothing" {
+test "an issue date that isn't in a coupon month doesn't pick the coupon day" {
   expect coupons(bond("2026-10-30", "2028-06-30", 0.06, :thirty_360))
     == ["2026-12-31 1", "2027-06-30 3", "2027-12-31 3", "2028-06-30 3"]
 }
 
-test "nor does one whose day doesn't fit first_coupon" {
+test "an issue date whose day doesn't fit first_coupon doesn't pick the coupon day" {
   expect coupons(Terms {
     ..bond("2027-08-28", "2029-02-28", 0.06, :thirty_360),
     first_coupon: on("2028-02-29"),
@@ -168,7 +168,7 @@ test "leaving out coupon_day gives the answers of the day that the rule picks" (
 }
 
 // Few generated bonds are due in February, where the most days fit.
-test "so it does for each late issue date, if the bond is due at the end of a short month" {
+test "leaving out coupon_day gives the rule's day for a bond that's due at a short month's end" {
   frequency = each(Frequency.all)
   due_month = each(25, 27, 37)
   first_coupons: List<Date?> = [none, date_in(due_month - frequency.months, 31)]

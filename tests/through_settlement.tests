@@ -30,7 +30,7 @@ test "the settlement day is only accrued if the terms say so, and the yield and 
   expect price_at_yield(terms, day, 0.05, is_weekday).to_fixed(6) == price
 }
 
-test "on the issue date or a coupon date, one day has accrued in the period that starts then" {
+test "through a settlement on the issue date or a coupon date, one day of the new period accrues" {
   expect owed(ten_year(), "2026-11-15") == "1 of 181, 0.012431"
   expect owed(ten_year(), "2027-11-15") == "1 of 182, 0.012363"
 
@@ -38,25 +38,25 @@ test "on the issue date or a coupon date, one day has accrued in the period that
   expect accrued(turned_on(ten_year()), day, is_weekday).period.start == day
 }
 
-test "the eve of issue and the maturity date are still refused" {
+test "accruing through settlement is refused on the eve of issue and on the maturity date" {
   day = each("2026-11-14", "2036-11-15")
   expect owed(ten_year(), day) fails bondyield.Problem.not_outstanding(on(day))
 }
 
-test "on the eve of a coupon date or of maturity, the whole coupon has accrued" {
+test "through a settlement on the eve of a coupon date or of maturity, the whole coupon accrues" {
   expect owed(ten_year(), "2027-05-14") == "181 of 181, 2.250000"
   expect owed(ten_year(), "2036-11-14") == "184 of 184, 2.250000"
   expect accrued(turned_on(ten_year()), on("2027-05-14"), is_weekday).period.end == on("2027-05-15")
   expect owed(bond("9999-06-30", "9999-12-31"), "9999-12-30") == "184 of 184, 2.500000"
 }
 
-test "in a long period, the day earns its share of the regular period that it's in" {
+test "in a long period, the settlement day earns its share of the regular period that it's in" {
   terms = Terms { ..ten_year(), issue: on("2026-10-01"), first_coupon: on("2027-05-15") }
   expect owed(terms, "2026-11-14") == "45 of 226, 0.550272"
   expect owed(terms, "2026-11-15") == "46 of 226, 0.562703"
 }
 
-test "the day is accrued under actual/360 and actual/365" {
+test "the settlement day is accrued under actual/360 and actual/365" {
   terms = Terms { ..bond("2026-12-10", "2029-12-10", 0.06, :actual_360), frequency: :quarterly }
   expect owed(terms, "2027-01-08") == "30 of 90, 0.500000"
   expect owed(Terms { ..terms, day_count: :actual_365 }, "2027-01-08") == "30 of 90, 0.493151"
@@ -65,7 +65,7 @@ test "the day is accrued under actual/360 and actual/365" {
     == "0.059917"
 }
 
-test "the requests to worst use the same accrual, and a call pays what it did" {
+test "accruing through settlement applies to the requests to worst, and changes no ending" {
   terms = turned_on(step_callable())
   day = on("2027-06-10")
   found = yield_to_worst(terms, day, 105.0, is_weekday)
@@ -82,7 +82,7 @@ test "the requests to worst use the same accrual, and a call pays what it did" {
   expect priced.clean_price.to_fixed(6) == "103.263855" and priced.worst.date == on("2029-03-15")
 }
 
-test "a zero-coupon bond accrues the day, and keeps its yield" {
+test "a zero-coupon bond counts the settlement day, which doesn't affect its yield" {
   terms = Terms { ..ten_year(), coupon_rate: 0.0 }
   day = on("2027-01-08")
   analysis = analyze(turned_on(terms), day, 64.0, is_weekday)
@@ -92,11 +92,11 @@ test "a zero-coupon bond accrues the day, and keeps its yield" {
 }
 
 // This bond earns 0.01 for each day that's counted.
-fn thirty_360(issue: Str, maturity: Str, settlement: Str) -> Text {
+fn owed_under_30_360(issue: Str, maturity: Str, settlement: Str) -> Text {
   owed(bond(issue, maturity, 0.036, :thirty_360), settlement)
 }
 
-test thirty_360 {
+test owed_under_30_360 {
   // Inside a period, a day earns what the count gives it, which may be nothing or several days.
   "2027-01-15", "2028-01-15", "2027-01-30" => "16 of 180, 0.160000"
   "2027-01-15", "2028-01-15", "2027-01-31" => "16 of 180, 0.160000"

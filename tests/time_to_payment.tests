@@ -23,7 +23,7 @@ test "a zero-coupon bond's calls are a day apart, even after an odd period that 
   expect worst_of(bought(terms, "2027-01-29", 101.0)) == "2027-03-01 -0.108866"
 }
 
-test "so are those of a bond with a coupon, which counts its own periods" {
+test "a coupon bond counts the time to its calls through its own odd period" {
   terms = callable_in_march(0.05, "2026-10-15")
   expect call_prices(terms, "2027-01-29") == ["99.998325", "99.998492"]
   expect worst_of(bought(terms, "2027-01-29", 101.0)) == "2027-03-01 -0.067364"
@@ -53,7 +53,7 @@ test "a zero-coupon bond's yield doesn't move with its issue date, though its ac
   expect owed.days == 83 and owed.days_in_period == 133
 }
 
-test "a coupon that's rolled out of February is a day further away, and not three" {
+test "a coupon that's rolled from February 28 to March 1 is one day further away" {
   terms = bond("2026-10-15", "2028-08-31", 0.06, :thirty_360)
   expect yield_of(terms, "2027-01-08", 100.0).to_fixed(6) == "0.059981"
 

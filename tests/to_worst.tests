@@ -167,12 +167,12 @@ test "an ending with no yield is listed with its reason, if it's no worse than t
   expect worst_of(found) == "2032-01-04 0.925765"
 }
 
-test "if it's worse, the request fails with its date and its reason" {
+test "an ending with no yield fails the request with its date and its reason, if it's the worst" {
   (date, reason) = unsolved_ending(callable_tomorrow(), "2027-01-07", 150.0)
   expect date == "2027-01-08" and range_of(reason) == "14.26 to 110.61"
 }
 
-test "the failure names the earliest ending that's worse, and not one that's harmless" {
+test "a refused yield to worst names the earliest ending that's worse, and skips a harmless one" {
   calls: List<Call> = [
     call_on("2027-01-08", 1e9),
     call_on("2027-01-11", 1.0),
@@ -182,7 +182,7 @@ test "the failure names the earliest ending that's worse, and not one that's har
     == "2027-01-11"
 }
 
-test "if no ending has a yield, the failure names the first" {
+test "if no ending has a yield, the yield to worst is refused for the first" {
   expect unsolved_ending(step_callable(), "2027-01-08", -50.0).0 == "2027-03-15"
 }
 
@@ -196,7 +196,7 @@ test "an ending with no time left only fails the request if it's worse by more t
   expect yield_to_worst(terms, on("2027-01-08"), 100.5, is_weekday, tolerance: 0.5) succeeds
 }
 
-test "a faulty call is refused by its date, and the older requests ignore it" {
+test "a faulty call is refused by its date, and the yield to maturity ignores it" {
   good = call_from("2034-06-01", 100.0)
   faults: List<(List<Call>, Problem)> = [
     ([good, call_on("2034-06-01", 100.0)], :call_out_of_order(on("2034-06-01"))),
