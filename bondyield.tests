@@ -229,6 +229,11 @@ test "a price that's within the tolerance below the reachable range has a yield"
   expect yield_of(terms, "2028-01-14", lowest - 1.001e-9) fails :no_yield(_)
 }
 
+test "once interest has accrued, a clean price of zero has a yield" {
+  terms = bond("2026-11-15", "2036-11-15", 0.045)
+  expect yield_of(terms, "2027-01-08", 0.0).to_fixed(6) == "11.689502"
+}
+
 test "a bond that costs nothing in all has no yield" {
   terms = unrolled(bond("2027-01-15", "2057-01-15", 0.0, :thirty_360))
   expect reach_of(terms, "2027-04-15", 0.0)

@@ -21,13 +21,19 @@ expect_released() (
   report=$(stet add "$package" finance/bondyield 2>&1) || fail "$1 can't add the package" "$report"
   report=$(stet release 2>&1) || fail "$1 can't be released" "$report"
   printed=$(out/main)
-  [ "$(echo "$printed" | head -n 1)" = "$2" ] || fail "$1 should print $2 first" "$printed"
+  first=$(echo "$printed" | head -n "$(echo "$2" | wc -l)")
+  [ "$first" = "$2" ] || fail "$1 should print $2 first" "$printed"
 )
 
 # Prints the first example under the heading $1 of README.md.
 example() {
   sed -n "/^$1\$/,/^\`\`\`\$/p" README.md | sed '1,/^```stet$/d; $d'
 }
+
+example '# bondyield' | expect_released first_example '0.046888
+0.671271
+7.8162
+73.5653'
 
 example '## Callable bonds' | expect_released callable_example '0.037507 to 2034-06-01'
 

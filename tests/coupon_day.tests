@@ -80,6 +80,17 @@ test "an issue date whose day doesn't fit first_coupon doesn't pick the coupon d
   }) == ["2028-02-29 3.016667", "2028-08-31 3", "2029-02-28 3"]
 }
 
+test "a last_coupon at a month's end hides the day that maturity shows, unless coupon_day is given" {
+  terms = bond("2026-10-15", "2029-12-30", 0.06, :thirty_360)
+  day = on("2027-12-30")
+  expect accrued(terms, day, is_weekday).interest == 0.0
+
+  with_last_coupon = Terms { ..terms, last_coupon: on("2029-06-30") }
+  owed = accrued(with_last_coupon, day, is_weekday)
+  expect owed.interest == 3.0 and owed.days == 180 and owed.days_in_period == 180
+  expect accrued(Terms { ..with_last_coupon, coupon_day: 30 }, day, is_weekday).interest == 0.0
+}
+
 fn is_regular(terms: Terms, date: Date, day: Int) -> Bool {
   last = terms.last_coupon else terms.maturity
   (last.month - date.month) % terms.frequency.months == 0 and date == date.with_day(day)

@@ -3,7 +3,8 @@
 import bondyield {
   Terms, accrued, analyze, is_weekday, price_at_yield, price_to_worst, yield_to_worst,
 }
-import /src/samples { bond, on, step_callable }
+import /src/samples { bond, on, step_callable, unrolled }
+import ./requests { yield_of }
 
 fn turned_on(terms: Terms) -> Terms { Terms { ..terms, accrues_through_settlement: true } }
 
@@ -28,6 +29,12 @@ test "the settlement day is only accrued if the terms say so, and the yield and 
   expect analysis.modified_duration.to_fixed(4) == duration
   expect analysis.convexity.to_fixed(4) == convexity
   expect price_at_yield(terms, day, 0.05, is_weekday).to_fixed(6) == price
+}
+
+test "accruing through settlement lowers the yield a lot in a bond's last week" {
+  terms = unrolled(ten_year())
+  expect yield_of(terms, "2036-11-08", 100.0).to_fixed(6) == "0.044516"
+  expect yield_of(turned_on(terms), "2036-11-08", 100.0).to_fixed(6) == "0.038094"
 }
 
 test "through a settlement on the issue date or a coupon date, one day of the new period accrues" {

@@ -42,6 +42,23 @@ test "a payment that's rolled into the next period is counted from that period's
   expect worst_of(bought(terms, "2027-04-15", 101.0)) == "2027-06-01 -0.078816"
 }
 
+test "a payment that's rolled past an odd last period is counted from maturity" {
+  terms = Terms {
+    ..bond("2026-07-15", "2027-07-31", 0.06, :thirty_360),
+    last_coupon: on("2027-01-15"),
+  }
+
+  day = on("2027-03-15")
+  owed = accrued(terms, day, is_weekday)
+  expect owed.days == 60 and owed.days_in_period == 196
+  expect owed.period.payment_date == on("2027-08-02")
+
+  price = price_at_yield(terms, day, 0.05, is_weekday)
+  expect is_near(price, (100.0 + 6.0 * 196.0 / 360.0) / 1.025.pow(138.0 / 180.0) - 1.0)
+  expect price.to_fixed(6) == "100.330113"
+  expect yield_of(terms, "2027-03-15", 100.0).to_fixed(6) == "0.058744"
+}
+
 test "a zero-coupon bond's yield doesn't move with its issue date, though its accrued days do" {
   in_august = bond(each("2026-08-31", "2026-10-15"), "2027-08-31", 0.0, :thirty_360)
   expect yield_of(in_august, "2027-01-08", 97.0).to_fixed(6) == "0.047827"

@@ -4,6 +4,7 @@ import bondyield {
   Call, Problem, Terms, YieldToWorst, analyze, is_weekday, price_at_yield, price_to_worst,
   yield_to_worst,
 }
+import time { Date }
 import /src/samples { bond, call_from, call_on, is_near, on, par_callable, step_callable, unrolled }
 import ./requests { bought, worst_of }
 
@@ -75,6 +76,17 @@ test "with call prices that step up, the worst can be the last day before a step
   expect priced.clean_price.to_fixed(6) == "66.026492" and priced.worst.date == on("2028-03-14")
 }
 
+test "calls for one date give no other endings, though their price rises" {
+  calls: List<Call> = [
+    call_on("2027-03-15", 70.0),
+    call_on("2028-03-15", 75.0),
+    call_on("2029-03-15", 100.0),
+  ]
+  found = bought(Terms { ..rising_zero(), calls }, "2027-01-08", 66.0)
+  expect dates_of(found) == ["2027-03-15", "2028-03-15", "2029-03-15", "2034-03-15"]
+  expect worst_of(found) == "2034-03-15 0.058666"
+}
+
 test "a call's last day needs notice too, and is listed once if it's also the first" {
   expect dates_of(bought(rising_zero(), "2028-02-13", 66.0))[..2] == ["2028-03-14", "2028-03-15"]
   expect dates_of(bought(rising_zero(), "2028-02-14", 66.0))[0] == "2028-03-15"
@@ -103,6 +115,42 @@ test "a call's last day is listed once if it's also a coupon date" {
   found = bought(terms, "2027-01-08", 98.0)
   expect dates_of(found) == ["2028-06-15", "2028-12-15", "2028-12-16", "2029-06-15"]
   expect worst_of(found) == "2028-12-15 0.050974"
+}
+
+fn is_open_but_for_may_31(date: Date) -> Bool { is_weekday(date) and date != on("2027-05-31") }
+
+test "a bond with two odd periods, a holiday and accrual through settlement is valued to worst" {
+  terms = Terms {
+    ..bond("2026-10-01", "2028-06-30", 0.07, :actual_365),
+    frequency: :quarterly,
+    first_coupon: on("2027-02-28"),
+    last_coupon: on("2028-02-29"),
+    redemption: 101.0,
+    roll: :modified_following,
+    calls: [call_from("2028-01-10", 100.0)],
+    accrues_through_settlement: true,
+  }
+
+  periods = bondyield.coupon_schedule(terms, is_open_but_for_may_31)
+  expect periods[..2].map(period => "{period.coupon.to_fixed(6)} {period.payment_date}")
+    == ["2.876712 2027-02-26", "1.764384 2027-05-28"]
+
+  found = yield_to_worst(terms, on("2027-01-08"), 99.0, is_open_but_for_may_31)
+  expect found.accrued.days == 100 and found.accrued.days_in_period == 150
+  expect found.accrued.interest.to_fixed(6) == "1.917808"
+  expect dates_of(found) == ["2028-01-10", "2028-02-29", "2028-06-29", "2028-06-30"]
+  expect worst_of(found) == "2028-06-29 0.076955"
+  expect found.modified_duration.to_fixed(4) == "1.3630"
+}
+
+test "near par, a call that's paid after a weekend becomes the worst" {
+  (settlement, worst, duration) = each(
+    ("2027-06-09", "2029-12-01 0.049930", "2.3062"),
+    ("2027-06-10", "2027-07-10 0.048420", "0.0868"),
+  )
+  terms = Terms { ..par_callable(), calls: [call_from("2026-06-01", 100.0)] }
+  found = bought(terms, settlement, 99.99)
+  expect worst_of(found) == worst and found.modified_duration.to_fixed(4) == duration
 }
 
 test "a call for one date counts with exactly 30 days' notice, and not with 29" {
