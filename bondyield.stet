@@ -12,8 +12,7 @@ import time { Date }
 import ./src/accrual { accrual_in, counts_days, is_only_period, keeps_earlier_days }
 import ./src/cycle
 import ./src/day_count
-import ./src/ending { at_maturity, endings_of, has_valid_calls, lists_endings, prevents_endings }
-import ./src/pricing { Holding }
+import ./src/ending { endings_of, has_valid_calls, lists_endings, prevents_endings }
 import ./src/problem
 import ./src/roll { is_rolled }
 import ./src/schedule {
@@ -21,7 +20,8 @@ import ./src/schedule {
 }
 import ./src/solver { is_nearest_yield, prevents_yield, solve_yield }
 import ./src/terms as bond_terms
-import ./src/worst { Trade }
+import ./src/trade { Trade }
+import ./src/worst { CallableTrade }
 
 pub type Terms = bond_terms.Terms
 pub type Call = bond_terms.Call
@@ -72,21 +72,21 @@ pub fn analyze(
   }
 
   claim if succeeds {
-    settle(terms, settlement, is_business_day) returns holding
-      and is_nearest_yield(result.yield_to_maturity, holding, clean_price)
+    settle(terms, settlement, is_business_day) returns trade
+      and is_nearest_yield(result.yield_to_maturity, trade.held_to_maturity(), clean_price)
       and identical(
         (result.modified_duration, result.convexity),
-        holding.duration_and_convexity(result.yield_to_maturity),
+        trade.held_to_maturity().duration_and_convexity(result.yield_to_maturity),
       )
   }
 
   claim if fails problem {
     prevents_trade(problem, terms, settlement, is_business_day)
-      or (settle(terms, settlement, is_business_day) returns holding
-        and prevents_yield(problem, holding, clean_price, tolerance))
+      or (settle(terms, settlement, is_business_day) returns trade
+        and prevents_yield(problem, trade.held_to_maturity(), clean_price, tolerance))
   }
 
-  holding = settle(terms, settlement, is_business_day)
+  holding = settle(terms, settlement, is_business_day).held_to_maturity()
   yield = solve_yield(holding, clean_price, tolerance)
   (modified_duration, convexity) = holding.duration_and_convexity(yield)
   Analysis { yield_to_maturity: yield, accrued: holding.accrued, modified_duration, convexity }
@@ -149,9 +149,9 @@ pub fn price_at_yield(
 ) -> F64 fails Problem {
   claim if succeeds {
     -F64(terms.frequency.per_year) < yield < F64.infinity()
-      and settle(terms, settlement, is_business_day) returns holding
+      and settle(terms, settlement, is_business_day) returns trade
       and result.is_finite()
-      and identical(result, holding.clean_price(yield))
+      and identical(result, trade.held_to_maturity().clean_price(yield))
   }
 
   claim if fails problem {
@@ -159,11 +159,11 @@ pub fn price_at_yield(
       or (problem is :invalid_yield
         and not (-F64(terms.frequency.per_year) < yield < F64.infinity()))
       or (problem is :overflow
-        and settle(terms, settlement, is_business_day) returns holding
-        and not holding.clean_price(yield).is_finite())
+        and settle(terms, settlement, is_business_day) returns trade
+        and not trade.held_to_maturity().clean_price(yield).is_finite())
   }
 
-  holding = settle(terms, settlement, is_business_day)
+  holding = settle(terms, settlement, is_business_day).held_to_maturity()
   if not holding.can_price(yield) { fail :invalid_yield }
 
   price = holding.clean_price(yield)
@@ -181,18 +181,18 @@ pub fn yield_to_worst(
   tolerance: F64 = default_tolerance,
 ) -> YieldToWorst fails Problem {
   claim if succeeds {
-    any trade: Trade {
-      is_trade(trade, terms, settlement, is_business_day)
-        and trade.is_yield_to_worst(result, clean_price, tolerance)
+    any callable: CallableTrade {
+      is_callable_trade(callable, terms, settlement, is_business_day)
+        and callable.is_yield_to_worst(result, clean_price, tolerance)
     }
   }
 
   claim if fails problem {
     prevents_trade(problem, terms, settlement, is_business_day)
       or prevents_endings(problem, terms, settlement, is_business_day)
-      or any trade: Trade {
-        is_trade(trade, terms, settlement, is_business_day)
-          and trade.prevents_yield_to_worst(problem, clean_price, tolerance)
+      or any callable: CallableTrade {
+        is_callable_trade(callable, terms, settlement, is_business_day)
+          and callable.prevents_yield_to_worst(problem, clean_price, tolerance)
       }
   }
 
@@ -208,18 +208,18 @@ pub fn price_to_worst(
   tolerance: F64 = default_tolerance,
 ) -> PriceToWorst fails Problem {
   claim if succeeds {
-    any trade: Trade {
-      is_trade(trade, terms, settlement, is_business_day)
-        and trade.is_price_to_worst(result, yield, tolerance)
+    any callable: CallableTrade {
+      is_callable_trade(callable, terms, settlement, is_business_day)
+        and callable.is_price_to_worst(result, yield, tolerance)
     }
   }
 
   claim if fails problem {
     prevents_trade(problem, terms, settlement, is_business_day)
       or prevents_endings(problem, terms, settlement, is_business_day)
-      or any trade: Trade {
-        is_trade(trade, terms, settlement, is_business_day)
-          and trade.prevents_price_to_worst(problem, yield, tolerance)
+      or any callable: CallableTrade {
+        is_callable_trade(callable, terms, settlement, is_business_day)
+          and callable.prevents_price_to_worst(problem, yield, tolerance)
       }
   }
 
@@ -232,37 +232,31 @@ pub fn price_to_worst(
   settle_with_calls(terms, settlement, is_business_day).price_to_worst(yield, tolerance)
 }
 
-fn settle(terms: Terms, settlement: Date, is_business_day: readonly fn(Date) -> Bool) -> Holding
+// Every request for a price or a yield starts here, so they all refuse the same faults first.
+fn settle(terms: Terms, settlement: Date, is_business_day: readonly fn(Date) -> Bool) -> Trade
     fails Problem {
   claim if succeeds {
     0.0 < terms.redemption < F64.infinity() and terms.issue <= settlement < terms.maturity
   }
 
-  claim if succeeds {
-    identical(result.accrued, accrued(terms, settlement, is_business_day))
-      and result.periods_per_year == F64(terms.frequency.per_year)
-  }
-
+  claim if succeeds { is_trade(result, terms, settlement, is_business_day) }
   claim if fails problem { prevents_trade(problem, terms, settlement, is_business_day) }
 
   if not (0.0 < terms.redemption < F64.infinity()) { fail :invalid_redemption }
 
   periods = coupon_schedule(terms, is_business_day)
-  Holding(
-    terms,
-    periods,
-    settlement,
-    accrual_in(periods, terms, settlement),
-    at_maturity(terms, periods),
-  )
+  Trade { terms, settlement, accrued: accrual_in(periods, terms, settlement), periods }
 }
 
 fn settle_with_calls(
   terms: Terms,
   settlement: Date,
   is_business_day: readonly fn(Date) -> Bool,
-) -> Trade fails Problem {
-  claim if succeeds { is_trade(result, terms, settlement, is_business_day) }
+) -> CallableTrade fails Problem {
+  claim if succeeds {
+    is_callable_trade(result, terms, settlement, is_business_day)
+  }
+
   claim if fails problem {
     prevents_trade(problem, terms, settlement, is_business_day)
       or prevents_endings(problem, terms, settlement, is_business_day)
@@ -271,40 +265,49 @@ fn settle_with_calls(
   // With no calls, the one ending has the very payments that are valued to maturity.
   claim if succeeds and terms.calls.is_empty() {
     result.endings.size == 1
-      and identical(result.held_to(result.endings[0]), settle(terms, settlement, is_business_day))
+      and identical(
+        result.trade.held_to(result.endings[0]),
+        settle(terms, settlement, is_business_day).held_to_maturity(),
+      )
   }
 
-  // Whatever is refused to maturity is refused here too, and before the calls are looked at.
-  held_to_maturity = settle(terms, settlement, is_business_day)
-
-  periods = coupon_schedule(terms, is_business_day)
-  endings = endings_of(terms, periods, settlement, is_business_day)
-  Trade { terms, periods, settlement, accrued: held_to_maturity.accrued, endings }
+  trade = settle(terms, settlement, is_business_day)
+  CallableTrade { endings: endings_of(terms, trade.periods, settlement, is_business_day), trade }
 }
 
-// The calls decide a trade's endings, and change neither its schedule nor its accrued interest.
+// A trade has the schedule that `coupon_schedule` gives, and the accrual that `accrued` gives.
 spec fn is_trade(
   trade: Trade,
   terms: Terms,
   settlement: Date,
   is_business_day: readonly fn(Date) -> Bool,
 ) -> Bool {
-  opaque
-
   identical(trade.terms, terms)
     and trade.settlement == settlement
     and coupon_schedule(terms, is_business_day) returns periods
     and identical(trade.periods, periods)
     and accrued(terms, settlement, is_business_day) returns owed
     and identical(trade.accrued, owed)
+}
+
+// The calls decide a trade's endings, and change neither its schedule nor its accrued interest.
+spec fn is_callable_trade(
+  callable: CallableTrade,
+  terms: Terms,
+  settlement: Date,
+  is_business_day: readonly fn(Date) -> Bool,
+) -> Bool {
+  opaque
+
+  is_trade(callable.trade, terms, settlement, is_business_day)
     and has_valid_calls(terms)
-    and lists_endings(trade.endings, terms, settlement)
-    and every ending in trade.endings {
+    and lists_endings(callable.endings, terms, settlement)
+    and every ending in callable.endings {
       is_rolled(ending.payment_date, ending.date, terms.roll, is_business_day)
     }
 }
 
-// Whether `problem` is a true reason that the bond can't be valued on that day.
+// Whether `problem` is a true reason that there's no such trade.
 spec fn prevents_trade(
   problem: Problem,
   terms: Terms,

@@ -1,22 +1,14 @@
 // Values a bond to each of its endings, and picks the one that's worst for the buyer.
 
-import time { Date }
 import ./accrual { Accrual }
 import ./ending { Ending }
 import ./pricing { Holding }
 import ./problem { Problem }
-import ./schedule { Period }
 import ./solver { check_tolerance, prevents_yield, reprices, solve_yield }
-import ./terms { Terms }
+import ./trade { Trade }
 
-// A purchase of a bond that could end in several ways.
-pub data Trade {
-  terms: Terms,
-  periods: List<Period>,
-  settlement: Date,
-  accrued: Accrual,
-  endings: List<Ending>,
-} where endings.size > 0
+// A trade, and each way that its bond could end.
+pub data CallableTrade { trade: Trade, endings: List<Ending> } where endings.size > 0
 
 pub data Solution { yield: F64, modified_duration: F64, convexity: F64 }
 
@@ -50,11 +42,6 @@ pub data PriceToWorst {
   worst: Ending,
 }
 
-// These aren't kept, since together they'd take memory in the square of the bond's length.
-pub fn Trade.held_to(self, ending: Ending) -> Holding {
-  Holding(@terms, @periods, @settlement, @accrued, ending)
-}
-
 // The next few functions are the rules for what's worst, as claims state them.
 
 // Whether `outcome` is what `analyze` would say of a bond that could only end this way.
@@ -74,10 +61,15 @@ spec fn is_outcome(outcome: Outcome, holding: Holding, price: F64, tolerance: F6
   }
 }
 
-spec fn Trade.has_outcomes(self, endings: [EndingYield], price: F64, tolerance: F64) -> Bool {
+spec fn CallableTrade.has_outcomes(
+  self,
+  endings: [EndingYield],
+  price: F64,
+  tolerance: F64,
+) -> Bool {
   endings.size == @endings.size and every i, each in endings {
     identical(each.ending, @endings[i])
-      and is_outcome(each.outcome, @held_to(@endings[i]), price, tolerance)
+      and is_outcome(each.outcome, @trade.held_to(@endings[i]), price, tolerance)
   }
 }
 
@@ -94,7 +86,7 @@ spec fn is_lowest_yield(lowest: F64?, endings: [EndingYield]) -> Bool {
 }
 
 // Whether the ending has a yield, or is worth enough at the lowest yield to be passed over.
-spec fn Trade.is_harmless(
+spec fn CallableTrade.is_harmless(
   self,
   each: EndingYield,
   lowest: F64?,
@@ -102,31 +94,37 @@ spec fn Trade.is_harmless(
   tolerance: F64,
 ) -> Bool {
   each.outcome is :solved(_)
-    or (lowest is some(yield) and price - @held_to(each.ending).clean_price(yield) <= tolerance)
+    or (lowest is some(yield)
+      and price - @trade.held_to(each.ending).clean_price(yield) <= tolerance)
 }
 
-pub spec fn Trade.is_yield_to_worst(self, found: YieldToWorst, price: F64, tolerance: F64) -> Bool {
+pub spec fn CallableTrade.is_yield_to_worst(
+  self,
+  found: YieldToWorst,
+  price: F64,
+  tolerance: F64,
+) -> Bool {
   opaque
 
-  identical(found.accrued, @accrued)
+  identical(found.accrued, @trade.accrued)
     and @has_outcomes(found.endings, price, tolerance)
     and is_lowest_yield(found.yield, found.endings)
     and (every each in found.endings { @is_harmless(each, found.yield, price, tolerance) })
     and (any i, ending in @endings {
       identical(found.worst, ending)
-        and reprices(@held_to(ending), found.yield, price, tolerance)
+        and reprices(@trade.held_to(ending), found.yield, price, tolerance)
         and every later in i + 1..@endings.size {
-          not reprices(@held_to(@endings[later]), found.yield, price, tolerance)
+          not reprices(@trade.held_to(@endings[later]), found.yield, price, tolerance)
         }
     })
     and identical(
       (found.modified_duration, found.convexity),
-      @held_to(found.worst).duration_and_convexity(found.yield),
+      @trade.held_to(found.worst).duration_and_convexity(found.yield),
     )
 }
 
 // Whether `problem` is a true reason to give no yield to worst.
-pub spec fn Trade.prevents_yield_to_worst(
+pub spec fn CallableTrade.prevents_yield_to_worst(
   self,
   problem: Problem,
   price: F64,
@@ -151,7 +149,7 @@ pub spec fn Trade.prevents_yield_to_worst(
   }
 }
 
-pub spec fn Trade.is_price_to_worst(
+pub spec fn CallableTrade.is_price_to_worst(
   self,
   priced: PriceToWorst,
   yield: F64,
@@ -161,7 +159,7 @@ pub spec fn Trade.is_price_to_worst(
     and priced.clean_price.is_finite()
     and (every i, each in priced.endings {
       identical(each.ending, @endings[i])
-        and identical(each.clean_price, @held_to(@endings[i]).clean_price(yield))
+        and identical(each.clean_price, @trade.held_to(@endings[i]).clean_price(yield))
         and priced.clean_price <= each.clean_price
     })
     and (any each in priced.endings { identical(each.clean_price, priced.clean_price) })
@@ -175,25 +173,28 @@ pub spec fn Trade.is_price_to_worst(
 }
 
 // Whether `problem` is a true reason to give no price to worst.
-pub spec fn Trade.prevents_price_to_worst(
+pub spec fn CallableTrade.prevents_price_to_worst(
   self,
   problem: Problem,
   yield: F64,
   tolerance: F64,
 ) -> Bool {
   match problem {
-    :invalid_yield => not (-F64(@terms.frequency.per_year) < yield < F64.infinity())
+    :invalid_yield => not (-F64(@trade.terms.frequency.per_year) < yield < F64.infinity())
     :invalid_tolerance => tolerance < 0.0 or not tolerance.is_finite()
     // No ending has a price below infinity, or the formula has given one that's NaN or minus
     // infinity.
     :overflow => (every ending in @endings {
-      @held_to(ending).clean_price(yield) == F64.infinity()
-    }) or any ending in @endings { not (@held_to(ending).clean_price(yield) > -F64.infinity()) }
+      @trade.held_to(ending).clean_price(yield) == F64.infinity()
+    })
+      or any ending in @endings {
+        not (@trade.held_to(ending).clean_price(yield) > -F64.infinity())
+      }
     else => false
   }
 }
 
-pub fn Trade.yield_to_worst(self, price: F64, tolerance: F64) -> YieldToWorst {
+pub fn CallableTrade.yield_to_worst(self, price: F64, tolerance: F64) -> YieldToWorst {
   claim if succeeds { @is_yield_to_worst(result, price, tolerance) }
   claim if fails problem { @prevents_yield_to_worst(problem, price, tolerance) }
 
@@ -206,22 +207,25 @@ pub fn Trade.yield_to_worst(self, price: F64, tolerance: F64) -> YieldToWorst {
 
     :unsolved(reason) = each.outcome else continue
     is_no_worse =
-      lowest is some(yield) and price - @held_to(each.ending).clean_price(yield) <= tolerance
+      lowest is some(yield) and price - @trade.held_to(each.ending).clean_price(yield) <= tolerance
     if not is_no_worse { fail Problem.unsolved_ending(each.ending.date, reason) }
   }
 
   yield = lowest else panic("an ending has a yield")
-  worst = @endings.last_where(ending => reprices(@held_to(ending), yield, price, tolerance))
+  worst = @endings.last_where(ending => reprices(@trade.held_to(ending), yield, price, tolerance))
     else panic("a yield reprices its own ending")
-  (modified_duration, convexity) = @held_to(worst).duration_and_convexity(yield)
-  YieldToWorst { accrued: @accrued, endings, yield, worst, modified_duration, convexity }
+  (modified_duration, convexity) = @trade.held_to(worst).duration_and_convexity(yield)
+  YieldToWorst { accrued: @trade.accrued, endings, yield, worst, modified_duration, convexity }
 }
 
-fn Trade.solve_each(self, price: F64, tolerance: F64) -> List<EndingYield> {
+fn CallableTrade.solve_each(self, price: F64, tolerance: F64) -> List<EndingYield> {
   claim if succeeds { @has_outcomes(result, price, tolerance) }
   claim if fails problem { is_bad_input(problem, price, tolerance) }
 
-  @endings.map(ending => EndingYield { ending, outcome: solve(@held_to(ending), price, tolerance) })
+  @endings.map(ending => EndingYield {
+    ending,
+    outcome: solve(@trade.held_to(ending), price, tolerance),
+  })
 }
 
 spec fn is_bad_input(problem: Problem, price: F64, tolerance: F64) -> Bool {
@@ -257,15 +261,18 @@ pub fn Outcome.yield(self) -> F64? {
   if self is :solved(solution) { solution.yield } else { none }
 }
 
-pub fn Trade.price_to_worst(self, yield: F64, tolerance: F64) -> PriceToWorst {
+pub fn CallableTrade.price_to_worst(self, yield: F64, tolerance: F64) -> PriceToWorst {
   claim if succeeds { @is_price_to_worst(result, yield, tolerance) }
   claim if fails problem { @prevents_price_to_worst(problem, yield, tolerance) }
 
-  if not @held_to(@endings[0]).can_price(yield) { fail Problem.invalid_yield }
+  if not @trade.held_to(@endings[0]).can_price(yield) { fail Problem.invalid_yield }
   check_tolerance(tolerance)
 
-  endings =
-    @endings.map(ending => EndingPrice { ending, clean_price: @held_to(ending).clean_price(yield) })
+  endings = @endings.map(ending => EndingPrice {
+    ending,
+    clean_price: @trade.held_to(ending).clean_price(yield),
+  })
+
   lowest = endings.map(each => each.clean_price).min() else panic("maturity is always an ending")
   if not lowest.is_finite() { fail Problem.overflow }
 
