@@ -13,6 +13,7 @@ import ./src/accrual { accrual_in, counts_days, is_only_period, keeps_earlier_da
 import ./src/cycle
 import ./src/day_count
 import ./src/ending { endings_of, has_valid_calls, lists_endings, prevents_endings }
+import ./src/pricing { check_yield, is_valid_yield }
 import ./src/problem
 import ./src/roll { is_rolled }
 import ./src/schedule {
@@ -148,7 +149,7 @@ pub fn price_at_yield(
   is_business_day: readonly fn(Date) -> Bool,
 ) -> F64 fails Problem {
   claim if succeeds {
-    -F64(terms.frequency.per_year) < yield < F64.infinity()
+    is_valid_yield(yield, terms)
       and settle(terms, settlement, is_business_day) returns trade
       and result.is_finite()
       and identical(result, trade.held_to_maturity().clean_price(yield))
@@ -156,17 +157,16 @@ pub fn price_at_yield(
 
   claim if fails problem {
     prevents_trade(problem, terms, settlement, is_business_day)
-      or (problem is :invalid_yield
-        and not (-F64(terms.frequency.per_year) < yield < F64.infinity()))
+      or (problem is :invalid_yield and not is_valid_yield(yield, terms))
       or (problem is :overflow
         and settle(terms, settlement, is_business_day) returns trade
         and not trade.held_to_maturity().clean_price(yield).is_finite())
   }
 
-  holding = settle(terms, settlement, is_business_day).held_to_maturity()
-  if not holding.can_price(yield) { fail :invalid_yield }
+  trade = settle(terms, settlement, is_business_day)
+  check_yield(yield, terms)
 
-  price = holding.clean_price(yield)
+  price = trade.held_to_maturity().clean_price(yield)
   if not price.is_finite() { fail :overflow }
   price
 }

@@ -4,6 +4,7 @@ import time { Date }
 import extra/dual { Dual, Elementary }
 import ./accrual { Accrual }
 import ./ending { Ending }
+import ./problem { Problem }
 import ./schedule { Period }
 import ./terms { Terms }
 import ./timing { years_to_payment }
@@ -52,8 +53,19 @@ pub fn Holding.new(
   Holding { accrued, flows, periods_per_year: F64(terms.frequency.per_year) }
 }
 
+// The rule for a yield, as claims state it.
+pub spec fn is_valid_yield(yield: F64, terms: Terms) -> Bool {
+  -F64(terms.frequency.per_year) < yield < F64.infinity()
+}
+
 // The formula needs 1 + yield / periods_per_year to be positive.
-pub fn Holding.can_price(self, yield: F64) -> Bool { -@periods_per_year < yield < F64.infinity() }
+pub fn can_price(yield: F64, periods_per_year: F64) -> Bool {
+  -periods_per_year < yield < F64.infinity()
+}
+
+pub fn check_yield(yield: F64, terms: Terms) {
+  if not can_price(yield, F64(terms.frequency.per_year)) { fail Problem.invalid_yield }
+}
 
 // A payment's discount factor, 1 / (1 + yield / periods_per_year) ^ (periods_per_year * years), is
 // e to the power of this rate times -years.

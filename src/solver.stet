@@ -4,10 +4,14 @@
 // and not their distance, which narrows every yield that a float can hold to two neighbors in 64
 // steps. So there's no first guess to go wrong, and no cap on a distressed bond's yield.
 
-import ./pricing { Holding }
+import ./pricing { Holding, can_price }
 import ./problem { Problem, Reach }
 
-spec fn lowest_yield(holding: Holding) -> F64 { (-holding.periods_per_year).nextafter(0.0) }
+pub spec fn is_valid_tolerance(tolerance: F64) -> Bool {
+  tolerance.is_finite() and tolerance >= 0.0
+}
+
+spec fn lowest_valid_yield(holding: Holding) -> F64 { (-holding.periods_per_year).nextafter(0.0) }
 
 spec fn are_neighbors(low: F64, high: F64) -> Bool {
   low < high and every between: F64 { not (low < between < high) }
@@ -16,10 +20,10 @@ spec fn are_neighbors(low: F64, high: F64) -> Bool {
 // Whether the bond's price passes `price` between these two yields, which have no float between
 // them. For a price that's outside the whole range, they're the two yields at its nearer end.
 spec fn is_crossing(holding: Holding, price: F64, low: F64, high: F64) -> Bool {
-  holding.can_price(low)
-    and holding.can_price(high)
+  can_price(low, holding.periods_per_year)
+    and can_price(high, holding.periods_per_year)
     and are_neighbors(low, high)
-    and (holding.clean_price(low) >= price or low == lowest_yield(holding))
+    and (holding.clean_price(low) >= price or low == lowest_valid_yield(holding))
     and (not (holding.clean_price(high) >= price) or high == F64.max_value())
 }
 
@@ -43,10 +47,10 @@ pub spec fn is_nearest_yield(yield: F64, holding: Holding, price: F64) -> Bool {
 // Whether `problem` is a true reason to give no yield for this price.
 pub spec fn prevents_yield(problem: Problem, holding: Holding, price: F64, tolerance: F64) -> Bool {
   if not price.is_finite() { return problem is :invalid_price }
-  if tolerance < 0.0 or not tolerance.is_finite() { return problem is :invalid_tolerance }
+  if not is_valid_tolerance(tolerance) { return problem is :invalid_tolerance }
 
   lowest = holding.clean_price(F64.max_value())
-  highest = holding.clean_price(lowest_yield(holding))
+  highest = holding.clean_price(lowest_valid_yield(holding))
   match problem {
     :any_yield_fits => lowest == highest and (price - lowest).abs() <= tolerance
     :no_yield(reach) => identical(reach.lowest, lowest)
@@ -66,7 +70,7 @@ pub spec fn prevents_yield(problem: Problem, holding: Holding, price: F64, toler
 
 pub fn solve_yield(holding: Holding, price: F64, tolerance: F64) -> F64 {
   claim if succeeds { reprices(holding, result, price, tolerance) }
-  claim if succeeds { price.is_finite() and 0.0 <= tolerance < F64.infinity() }
+  claim if succeeds { price.is_finite() and is_valid_tolerance(tolerance) }
   claim if succeeds { is_nearest_yield(result, holding, price) }
   claim if fails problem { prevents_yield(problem, holding, price, tolerance) }
   claim terminates
@@ -77,7 +81,7 @@ pub fn solve_yield(holding: Holding, price: F64, tolerance: F64) -> F64 {
   var low = rank(-holding.periods_per_year) + 1, high = rank(F64.max_value())
   spec first = low
   spec last = high
-  prove identical(from_rank(low), lowest_yield(holding))
+  prove identical(from_rank(low), lowest_valid_yield(holding))
   highest = holding.clean_price(from_rank(low))
   lowest = holding.clean_price(from_rank(high))
   if lowest == highest and (price - lowest).abs() <= tolerance { fail Problem.any_yield_fits }
@@ -120,7 +124,9 @@ pub fn check_tolerance(tolerance: F64) {
 
 pub fn reprices(holding: Holding, yield: F64, price: F64, tolerance: F64) -> Bool {
   repriced = holding.clean_price(yield)
-  holding.can_price(yield) and repriced.is_finite() and (repriced - price).abs() <= tolerance
+  can_price(yield, holding.periods_per_year)
+    and repriced.is_finite()
+    and (repriced - price).abs() <= tolerance
 }
 
 // Numbers the floats in order, so that neighbors differ by 1.

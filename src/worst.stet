@@ -2,9 +2,9 @@
 
 import ./accrual { Accrual }
 import ./ending { Ending }
-import ./pricing { Holding }
+import ./pricing { Holding, check_yield, is_valid_yield }
 import ./problem { Problem }
-import ./solver { check_tolerance, prevents_yield, reprices, solve_yield }
+import ./solver { check_tolerance, is_valid_tolerance, prevents_yield, reprices, solve_yield }
 import ./trade { Trade }
 
 // A trade, and each way that its bond could end.
@@ -180,8 +180,8 @@ pub spec fn CallableTrade.prevents_price_to_worst(
   tolerance: F64,
 ) -> Bool {
   match problem {
-    :invalid_yield => not (-F64(@trade.terms.frequency.per_year) < yield < F64.infinity())
-    :invalid_tolerance => tolerance < 0.0 or not tolerance.is_finite()
+    :invalid_yield => not is_valid_yield(yield, @trade.terms)
+    :invalid_tolerance => not is_valid_tolerance(tolerance)
     // No ending has a price below infinity, or the formula has given one that's NaN or minus
     // infinity.
     :overflow => (every ending in @endings {
@@ -230,7 +230,7 @@ fn CallableTrade.solve_each(self, price: F64, tolerance: F64) -> List<EndingYiel
 
 spec fn is_bad_input(problem: Problem, price: F64, tolerance: F64) -> Bool {
   (problem is :invalid_price and not price.is_finite())
-    or (problem is :invalid_tolerance and (tolerance < 0.0 or not tolerance.is_finite()))
+    or (problem is :invalid_tolerance and not is_valid_tolerance(tolerance))
 }
 
 fn lowest_yield(endings: [EndingYield]) -> F64? {
@@ -265,7 +265,7 @@ pub fn CallableTrade.price_to_worst(self, yield: F64, tolerance: F64) -> PriceTo
   claim if succeeds { @is_price_to_worst(result, yield, tolerance) }
   claim if fails problem { @prevents_price_to_worst(problem, yield, tolerance) }
 
-  if not @trade.held_to(@endings[0]).can_price(yield) { fail Problem.invalid_yield }
+  check_yield(yield, @trade.terms)
   check_tolerance(tolerance)
 
   endings = @endings.map(ending => EndingPrice {
