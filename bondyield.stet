@@ -10,9 +10,11 @@ pub module
 
 import time { Date }
 import ./src/accrual { accrual_in, counts_days, is_only_period, keeps_earlier_days }
+import ./src/calls { has_valid_calls }
 import ./src/cycle
 import ./src/day_count
-import ./src/ending { endings_of, has_valid_calls, lists_endings, prevents_endings }
+import ./src/ending { endings_of }
+import ./src/ending_rules { lists_endings, prevents_endings }
 import ./src/pricing { check_yield, is_valid_yield }
 import ./src/problem
 import ./src/roll { is_rolled }

@@ -1,11 +1,16 @@
-// The dates on which a bond could be repaid, by a call or at maturity.
+// Lists the dates on which a bond could be repaid, by a call or at maturity. The rules that the
+// list is proved to follow are in ending_rules.stet.
 
 import time { Date }
 import ./accrual { chain_covers, chain_is_ordered }
+import ./calls { check_calls, has_valid_calls }
+import ./ending_rules {
+  can_take_effect, gives_ending, is_call_ending, lists_endings, prevents_endings,
+}
 import ./problem { Problem }
 import ./roll { is_rolled, rolled }
 import ./schedule { Period, is_coupon_schedule }
-import ./terms { Call, Terms }
+import ./terms { Terms }
 
 // A way for the bond to end. The amounts are per 100 of face value.
 pub data Ending {
@@ -20,114 +25,6 @@ pub data Ending {
 }
 
 data Repayment { date: Date, price: F64 }
-
-// The next few functions are the rules for calls, as claims state them.
-
-spec fn is_in_order(terms: Terms, i: Int) -> Bool {
-  terms.calls.get(i) is some(call)
-    and terms.issue < call.date < terms.maturity
-    and if terms.calls.get(i - 1) is some(previous) { previous.date < call.date }
-}
-
-spec fn has_valid_price(call: Call) -> Bool { call.price.is_finite() and call.price > 0.0 }
-
-spec fn are_valid_before(terms: Terms, end: Int) -> Bool {
-  every i, call in terms.calls {
-    if i < end { is_in_order(terms, i) and has_valid_price(call) }
-  }
-}
-
-pub spec fn has_valid_calls(terms: Terms) -> Bool {
-  terms.notice_days >= 0 and are_valid_before(terms, terms.calls.size)
-}
-
-// Whether `problem` is a true fault of the notice period, or of the first call that has one.
-pub spec fn has_call_fault(terms: Terms, problem: Problem) -> Bool {
-  if problem is :invalid_notice { return terms.notice_days < 0 }
-
-  any i, call in terms.calls {
-    are_valid_before(terms, i) and match problem {
-      :call_out_of_order(date) => date == call.date and not is_in_order(terms, i)
-      :invalid_call_price(date) => date == call.date and not has_valid_price(call)
-      else => false
-    }
-  }
-}
-
-// Whether call number `i` could take effect on this date.
-spec fn can_take_effect(terms: Terms, i: Int, settlement: Date, date: Date) -> Bool {
-  terms.calls.get(i) is some(call)
-    and settlement < date
-    and date.day_number() - settlement.day_number() >= terms.notice_days
-    and if call.is_continuous {
-      call.date
-        <= date
-        < if terms.calls.get(i + 1) is some(next) { next.date } else { terms.maturity }
-    } else {
-      date == call.date
-    }
-}
-
-// Whether the price that follows call number `i` is higher than its own.
-spec fn price_rises_after(terms: Terms, i: Int) -> Bool {
-  terms.calls.get(i) is some(call)
-    and call.price
-      < if terms.calls.get(i + 1) is some(next) { next.price } else { terms.redemption }
-}
-
-// Of the days that a call could take effect, it gives an ending on the first, on each coupon date,
-// and on the last if the price then rises.
-spec fn gives_ending(terms: Terms, i: Int, settlement: Date, date: Date) -> Bool {
-  can_take_effect(terms, i, settlement, date)
-    and (terms.is_coupon_date(date)
-      or (every day: Date {
-        if can_take_effect(terms, i, settlement, day) { date <= day }
-      })
-      or (price_rises_after(terms, i) and every day: Date {
-        if can_take_effect(terms, i, settlement, day) { day <= date }
-      }))
-}
-
-spec fn is_call_ending(terms: Terms, settlement: Date, date: Date, price: F64) -> Bool {
-  any i, call in terms.calls {
-    gives_ending(terms, i, settlement, date) and identical(price, call.price)
-  }
-}
-
-// Each ending that the rules allow is there once, at its price, and in date order. No other is.
-pub spec fn lists_endings(endings: [Ending], terms: Terms, settlement: Date) -> Bool {
-  opaque
-
-  endings.last() is some(last)
-    and last.date == terms.maturity
-    and identical(last.price, terms.redemption)
-    and (every k in 1..endings.size { endings[k - 1].date < endings[k].date })
-    and (every k in 0..endings.size - 1 {
-      is_call_ending(terms, settlement, endings[k].date, endings[k].price)
-    })
-    and every i in 0..terms.calls.size {
-      every date: Date {
-        if gives_ending(terms, i, settlement, date) {
-          any ending in endings { ending.date == date }
-        }
-      }
-    }
-}
-
-// Whether `problem` is a true reason for a bond that has a schedule to have no list of endings.
-pub spec fn prevents_endings(
-  problem: Problem,
-  terms: Terms,
-  settlement: Date,
-  is_business_day: readonly fn(Date) -> Bool,
-) -> Bool {
-  if problem is :no_business_day(date) {
-    (any i in 0..terms.calls.size { gives_ending(terms, i, settlement, date) })
-      and is_rolled(none, date, terms.roll, is_business_day)
-  } else {
-    has_call_fault(terms, problem)
-  }
-}
 
 // Returns the endings that are left for a buyer, in date order. The last is maturity.
 pub fn endings_of(
@@ -186,23 +83,6 @@ pub fn endings_of(
 pub fn at_maturity(terms: Terms, periods: [Period]) -> Ending {
   payment_date = periods[periods.size - 1].payment_date
   Ending { date: terms.maturity, price: terms.redemption, interest: 0.0, payment_date }
-}
-
-fn check_calls(terms: Terms) {
-  claim succeeds == has_valid_calls(terms)
-  claim if fails problem { has_call_fault(terms, problem) }
-
-  if terms.notice_days < 0 { fail Problem.invalid_notice }
-
-  var previous = terms.issue
-  for i, call in terms.calls {
-    invariant are_valid_before(terms, i)
-    invariant previous == if i > 0 { terms.calls[i - 1].date } else { terms.issue }
-
-    if not (previous < call.date < terms.maturity) { fail Problem.call_out_of_order(call.date) }
-    if not (0.0 < call.price < F64.infinity()) { fail Problem.invalid_call_price(call.date) }
-    previous = call.date
-  }
 }
 
 // These are the endings that the calls before number `end` give, once each and in date order.
