@@ -2,7 +2,7 @@
 
 import time { Date }
 import ./problem { Problem }
-import ./schedule { Period, is_chain, is_schedule }
+import ./schedule { Period, chain_covers, chain_is_ordered, is_schedule }
 import ./terms { Terms, regular_dates_are_on_cycle }
 
 pub data Accrual {
@@ -91,24 +91,4 @@ pub spec fn keeps_earlier_days(accrual: Accrual, terms: Terms, settlement: Date)
     accrual.days == terms.days(start, settlement)
       and identical(accrual.interest, terms.interest(start, settlement))
   }
-}
-
-pub proof fn chain_is_ordered(periods: [Period]) {
-  claim if is_chain(periods) {
-    every j in 0..periods.size {
-      every i in 0..j { periods[i].end <= periods[j].start }
-    }
-  }
-
-  if periods.size > 1 { chain_is_ordered(periods[..periods.size - 1]) }
-}
-
-pub proof fn chain_covers(periods: [Period], date: Date) {
-  claim if periods.size > 0
-      and is_chain(periods)
-      and periods[0].start <= date < periods[periods.size - 1].end {
-    any period in periods { period.contains(date) }
-  }
-
-  if periods.size > 1 { chain_covers(periods[..periods.size - 1], date) }
 }

@@ -2,14 +2,13 @@
 // list is proved to follow are in ending_rules.stet.
 
 import time { Date }
-import ./accrual { chain_covers, chain_is_ordered }
 import ./calls { check_calls, has_valid_calls }
 import ./ending_rules {
   can_take_effect, gives_ending, is_call_ending, lists_endings, prevents_endings,
 }
 import ./problem { Problem }
 import ./roll { is_rolled, rolled }
-import ./schedule { Period, is_coupon_schedule }
+import ./schedule { Period, chain_covers, chain_is_ordered, is_coupon_schedule }
 import ./terms { Terms }
 
 // A way for the bond to end. The amounts are per 100 of face value.

@@ -106,3 +106,25 @@ pub fn periods_of(terms: Terms, is_business_day: readonly fn(Date) -> Bool) -> L
 
   periods
 }
+
+// A period ends before any later one starts, and not just before the next.
+pub proof fn chain_is_ordered(periods: [Period]) {
+  claim if is_chain(periods) {
+    every j in 0..periods.size {
+      every i in 0..j { periods[i].end <= periods[j].start }
+    }
+  }
+
+  if periods.size > 1 { chain_is_ordered(periods[..periods.size - 1]) }
+}
+
+// Each date from the first period's start up to the last one's end is in some period.
+pub proof fn chain_covers(periods: [Period], date: Date) {
+  claim if periods.size > 0
+      and is_chain(periods)
+      and periods[0].start <= date < periods[periods.size - 1].end {
+    any period in periods { period.contains(date) }
+  }
+
+  if periods.size > 1 { chain_covers(periods[..periods.size - 1], date) }
+}

@@ -1,12 +1,11 @@
 // The time from settlement to a payment.
 
 import time { Date }
-import ./accrual { chain_is_ordered }
 import ./cycle { Cycle, month_number }
 import ./day_count {
   count_moves_forward, regular_place, regular_place_follows_period, regular_place_moves_forward,
 }
-import ./schedule { Period, has_valid_dates_and_rate, is_coupon_schedule }
+import ./schedule { Period, chain_is_ordered, has_valid_dates_and_rate, is_coupon_schedule }
 import ./terms { Terms, regular_dates_are_on_cycle }
 
 // `paid` is the rolled date. A coupon can be rolled back to settlement or before, and the buyer has
