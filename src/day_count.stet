@@ -42,9 +42,15 @@ fn days_30_360(cycle: Cycle, from: Date, to: Date) -> Int {
 // doesn't use a Date for the start of the date's period, since that may be before the year 0.
 internal fn regular_place(cycle: Cycle, date: Date) -> Int {
   whole_months = 30 * month_number(date)
+
+  // Regular dates are whole months apart, even if February has cut one short.
   if cycle.has(date) { return whole_months }
+
+  // These periods all start on what counts as the 30th, so a 31st counts as the 30th too.
   if cycle.day >= 30 { return whole_months + min(date.day, 30) - 30 }
 
+  // Any other period is counted from the day that it really starts on. That's the coupon day, or
+  // February 28 if the month has no 29th. A 31st counts in full.
   whole_months + date.day - min(cycle.day, days_in(cycle.latest_month(date)))
 }
 

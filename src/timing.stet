@@ -8,25 +8,26 @@ import ./day_count {
 import ./schedule { Period, chain_is_ordered, has_valid_dates_and_rate, is_coupon_schedule }
 import ./terms { Terms, regular_dates_are_on_cycle }
 
-// `paid` is the rolled date. A coupon can be rolled back to settlement or before, and the buyer has
-// paid for it in accrued interest, so it's owed to them at once.
-pub fn years_to_payment(terms: Terms, first_coupon: Date, settlement: Date, paid: Date) -> F64 {
+// `first_end` is the day that the bond's first period ends, and `paid` is the rolled date. A coupon
+// can be rolled back to settlement or before, and the buyer has paid for it in accrued interest, so
+// it's owed to them at once.
+pub fn years_to_payment(terms: Terms, first_end: Date, settlement: Date, paid: Date) -> F64 {
   if paid <= settlement { return 0.0 }
   if terms.day_count is not :thirty_360 { return terms.years(settlement, paid) }
 
-  F64(place(terms, first_coupon, paid) - place(terms, first_coupon, settlement)) / 360.0
+  F64(place(terms, first_end, paid) - place(terms, first_end, settlement)) / 360.0
 }
 
 // 30/360 counts don't add up across a month's end, so each date is given one place on a line: the
 // days of the periods before its own, plus those from its period's start. Only the first and the
 // last period can be odd, so the rest needn't be added up. Where the line starts doesn't matter.
-fn place(terms: Terms, first_coupon: Date, date: Date) -> Int {
+fn place(terms: Terms, first_end: Date, date: Date) -> Int {
   cycle = terms.cycle()
   last = terms.last_regular_date()
-  if terms.coupon_rate == 0.0 or first_coupon <= date <= last { return regular_place(cycle, date) }
+  if terms.coupon_rate == 0.0 or first_end <= date <= last { return regular_place(cycle, date) }
 
-  if date < first_coupon {
-    issued = regular_place(cycle, first_coupon) - terms.days(terms.issue, first_coupon)
+  if date < first_end {
+    issued = regular_place(cycle, first_end) - terms.days(terms.issue, first_end)
     issued + terms.days(terms.issue, date)
   } else if date < terms.maturity {
     regular_place(cycle, last) + terms.days(last, date)
@@ -37,24 +38,38 @@ fn place(terms: Terms, first_coupon: Date, date: Date) -> Int {
 
 // The rest of this file is proofs.
 
-proof fn place_moves_forward(terms: Terms, first_coupon: Date, earlier: Date, later: Date) {
+// A bond's line of places has four stretches: the first period, the regular periods, the last
+// period and the time from maturity on. Places keep their order inside each, and the stretches meet
+// end to end. So if the two dates are in different ones, it's enough that `earlier` isn't past the
+// end of its own, and `later` isn't before the start of its own.
+proof fn place_moves_forward(terms: Terms, first_end: Date, earlier: Date, later: Date) {
   require terms.day_count is :thirty_360, terms.issue <= earlier <= later
-  require first_coupon <= terms.last_regular_date() <= terms.maturity
+  require first_end <= terms.last_regular_date() <= terms.maturity
 
-  claim place(terms, first_coupon, earlier) <= place(terms, first_coupon, later)
+  claim place(terms, first_end, earlier) <= place(terms, first_end, later)
 
   spec cycle = terms.cycle()
   spec last = terms.last_regular_date()
-  regular_place_moves_forward(cycle, earlier, later)
-  regular_place_moves_forward(cycle, first_coupon, later)
-  regular_place_moves_forward(cycle, earlier, last)
-  regular_place_moves_forward(cycle, first_coupon, last)
+
+  // The first period is counted from issue. Nothing comes before it, so only its end matters.
   count_moves_forward(cycle, terms.issue, earlier, later)
-  count_moves_forward(cycle, terms.issue, earlier, first_coupon)
+  count_moves_forward(cycle, terms.issue, earlier, first_end)
+
+  // The regular periods run from `first_end` to `last`, and both dates may be outside them. They're
+  // all that a zero-coupon bond has.
+  regular_place_moves_forward(cycle, earlier, later)
+  regular_place_moves_forward(cycle, first_end, later)
+  regular_place_moves_forward(cycle, earlier, last)
+  regular_place_moves_forward(cycle, first_end, last)
+
+  // An odd last period is counted from `last`. Giving one date twice shows that its count isn't
+  // negative.
   count_moves_forward(cycle, last, earlier, later)
   count_moves_forward(cycle, last, later, later)
   count_moves_forward(cycle, last, earlier, terms.maturity)
   count_moves_forward(cycle, last, terms.maturity, terms.maturity)
+
+  // From maturity on, the count starts at maturity, and has no end.
   count_moves_forward(cycle, terms.maturity, earlier, later)
   count_moves_forward(cycle, terms.maturity, later, later)
 }
@@ -91,10 +106,10 @@ pub proof fn time_moves_forward(
   years_keep_order(from, to)
 }
 
-spec fn days_to(terms: Terms, first_coupon: Date, settlement: Date, paid: Date) -> Int {
+spec fn days_to(terms: Terms, first_end: Date, settlement: Date, paid: Date) -> Int {
   if paid <= settlement { return 0 }
   if terms.day_count is not :thirty_360 { return paid.day_number() - settlement.day_number() }
-  place(terms, first_coupon, paid) - place(terms, first_coupon, settlement)
+  place(terms, first_end, paid) - place(terms, first_end, settlement)
 }
 
 proof fn years_keep_order(a: Int, b: Int) {
@@ -116,9 +131,9 @@ proof fn same_cycle(a: Cycle, b: Cycle, date: Date) {
 // Two zero-coupon bonds that have the same regular dates agree on the time to any payment.
 pub proof fn odd_periods_are_ignored(
   a: Terms,
-  a_first_coupon: Date,
+  a_first_end: Date,
   b: Terms,
-  b_first_coupon: Date,
+  b_first_end: Date,
   settlement: Date,
   paid: Date,
 ) {
@@ -127,14 +142,14 @@ pub proof fn odd_periods_are_ignored(
   require (a.cycle().anchor_month - b.cycle().anchor_month).floor_mod(a.frequency.months) == 0
 
   claim identical(
-    years_to_payment(a, a_first_coupon, settlement, paid),
-    years_to_payment(b, b_first_coupon, settlement, paid),
+    years_to_payment(a, a_first_end, settlement, paid),
+    years_to_payment(b, b_first_end, settlement, paid),
   )
 
   same_cycle(a.cycle(), b.cycle(), settlement)
   same_cycle(a.cycle(), b.cycle(), paid)
-  prove place(a, a_first_coupon, paid) == place(b, b_first_coupon, paid)
-  prove place(a, a_first_coupon, settlement) == place(b, b_first_coupon, settlement)
+  prove place(a, a_first_end, paid) == place(b, b_first_end, paid)
+  prove place(a, a_first_end, settlement) == place(b, b_first_end, settlement)
   prove if a.day_count is :actual_actual {
     identical(a.years(settlement, paid), b.years(settlement, paid))
   }
