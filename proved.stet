@@ -1,5 +1,6 @@
 // This file is only here for its proofs. A function that takes a calendar is proved for the
-// calendars that it's given, so these give it any set of closed days at all.
+// calendars that it's given, so these give it any set of closed days at all. The other proofs that
+// nothing calls are in src/promises.stet.
 
 import time { Date }
 import ./bondyield { Accrual, Analysis, Period, PriceToWorst, Problem, Terms, YieldToWorst }

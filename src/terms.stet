@@ -150,21 +150,6 @@ internal proof fn regular_dates_are_on_cycle(terms: Terms, date: Date) {
   claim terms.is_regular(date, terms.cycle().day) == terms.cycle().has(date)
 }
 
-// A bond that could have been issued on a regular coupon date never gets a short first period.
-internal proof fn no_needless_stub(terms: Terms, day: time.Day, date: Date) {
-  require terms.has_valid_dates(), terms.issue_fits(day), terms.is_coupon_date(date)
-
-  claim month_number(date) - month_number(terms.issue) >= terms.frequency.months
-}
-
-// The rest of the package only learns the coupon day from these two calls.
-internal proof fn inferred_day_is_as_if_given(terms: Terms, day: time.Day) {
-  require terms.pays_on(day)
-
-  spec given = Terms { ..terms, coupon_day: day }
-  claim terms.cycle() == given.cycle() and terms.date_problem() == given.date_problem()
-}
-
 internal fn Terms.days(self, from: Date, to: Date) -> Int { @day_count.days(@cycle(), from, to) }
 
 internal fn Terms.years(self, from: Date, to: Date) -> F64 { @day_count.years(@cycle(), from, to) }
@@ -177,7 +162,7 @@ internal fn Terms.interest(self, from: Date, to: Date) -> F64 {
 }
 
 // Returns what's wrong with the dates, if they contradict each other.
-fn Terms.date_problem(self) -> Problem? {
+internal fn Terms.date_problem(self) -> Problem? {
   claim (result is none) == @has_valid_dates()
   claim if result is some(problem) { @has_date_fault(problem) }
 
