@@ -4,7 +4,7 @@
 import time { Date }
 import ./calls { check_calls, has_valid_calls }
 import ./ending_rules {
-  can_take_effect, gives_ending, is_call_ending, lists_endings, prevents_endings,
+  can_take_effect, gives_ending, is_call_ending, lists_endings, prevents_endings, price_rises_after,
 }
 import ./problem { Problem }
 import ./roll { is_rolled, rolled }
@@ -68,27 +68,21 @@ pub fn endings_of(
     }
 
     dates = dates_of_call(terms, i, periods, settlement)
-    endings.append(dates.map(date => called_on(date, call.price, terms, periods, is_business_day)))
+    spec earlier = endings
+    for k, date in dates {
+      invariant is_extended(endings, earlier, dates[..k], call.price)
+      invariant every ending in endings {
+        is_rolled(ending.payment_date, ending.date, terms.roll, is_business_day)
+      }
+
+      endings.push(called_on(date, call.price, terms, periods, is_business_day))
+    }
+
+    proof one_more_call(endings, earlier, dates, terms, settlement, i)
   }
 
   endings.push(at_maturity(terms, periods))
   endings
-}
-
-// These are the endings that the calls before number `end` give, once each and in date order.
-spec fn lists_call_endings(endings: [Ending], terms: Terms, settlement: Date, end: Int) -> Bool {
-  (every k in 1..endings.size { endings[k - 1].date < endings[k].date })
-    and (every each in endings {
-      terms.issue < each.date < (terms.calls.get(end)?.date else terms.maturity)
-        and is_call_ending(terms, settlement, each.date, each.price)
-    })
-    and every i in 0..end {
-      every date: Date {
-        if gives_ending(terms, i, settlement, date) {
-          any each in endings { each.date == date }
-        }
-      }
-    }
 }
 
 pub fn at_maturity(terms: Terms, periods: [Period]) -> Ending {
@@ -103,6 +97,18 @@ fn called_on(
   periods: [Period],
   is_business_day: readonly fn(Date) -> Bool,
 ) -> Ending {
+  claim if succeeds {
+    result.date == date
+      and identical(result.price, price)
+      and is_rolled(result.payment_date, date, terms.roll, is_business_day)
+  }
+
+  claim if fails problem {
+    problem is :no_business_day(due)
+      and due == date
+      and is_rolled(none, date, terms.roll, is_business_day)
+  }
+
   proof chain_covers(periods, date)
   period = periods.first_where(each => each.contains(date)) else panic("the bond is outstanding")
   payment_date = rolled(date, terms.roll, is_business_day) else fail Problem.no_business_day(date)
@@ -111,17 +117,23 @@ fn called_on(
 
 // Returns the dates on which call number `i` gives an ending. Of the days that it could take
 // effect, those are the first, each coupon date, and the last if the price then rises.
-fn dates_of_call(terms: Terms, i: Int, periods: [Period], settlement: Date) -> List<Date> {
+//
+// This and `window_of` are inlined so that the end of the notice is worked out once for all calls.
+inline fn dates_of_call(terms: Terms, i: Int, periods: [Period], settlement: Date) -> List<Date> {
   require 0 <= i < terms.calls.size
 
   spec are_own_periods = is_coupon_schedule(periods, terms)
 
-  claim if are_own_periods {
-    (every k in 1..result.size { result[k - 1] < result[k] })
-      and every date: Date { result.has(date) == gives_ending(terms, i, settlement, date) }
-  }
+  claim if are_own_periods { lists_dates(result, terms, i, settlement) }
 
   Window { first, last, price_then_rises } = window_of(terms, i, settlement) else return []
+  prove can_take_effect(terms, i, settlement, first) and can_take_effect(terms, i, settlement, last)
+  prove every day: Date {
+    gives_ending(terms, i, settlement, day)
+      == (first <= day <= last
+        and (day == first or terms.is_coupon_date(day) or (price_then_rises and day == last)))
+  }
+
   if first == last { return [first] }
 
   // The periods end in date order, so the dates that are added are in order too.
@@ -153,12 +165,16 @@ fn dates_of_call(terms: Terms, i: Int, periods: [Period], settlement: Date) -> L
 data Window { first: Date, last: Date, price_then_rises: Bool }
 
 // Returns none if call number `i` closes before the notice runs out.
-fn window_of(terms: Terms, i: Int, settlement: Date) -> Window? {
+inline fn window_of(terms: Terms, i: Int, settlement: Date) -> Window? {
   require 0 <= i < terms.calls.size
 
   claim every day: Date {
     can_take_effect(terms, i, settlement, day)
       == (result is some(window) and window.first <= day <= window.last)
+  }
+
+  claim if result is some(window) {
+    window.first <= window.last and window.price_then_rises == price_rises_after(terms, i)
   }
 
   call = terms.calls[i]
@@ -173,4 +189,57 @@ fn window_of(terms: Terms, i: Int, settlement: Date) -> Window? {
   if last < first { return none }
 
   Window { first, last, price_then_rises: call.price < next_price }
+}
+
+// The rest of this file describes the list while it's being built, for the proofs above.
+
+// These are the dates on which call number `i` gives an ending, once each and in order.
+spec fn lists_dates(dates: [Date], terms: Terms, i: Int, settlement: Date) -> Bool {
+  (every k in 1..dates.size { dates[k - 1] < dates[k] })
+    and every date: Date { dates.has(date) == gives_ending(terms, i, settlement, date) }
+}
+
+// These are the endings that the calls before number `end` give, once each and in date order.
+spec fn lists_call_endings(endings: [Ending], terms: Terms, settlement: Date, end: Int) -> Bool {
+  (every k in 1..endings.size { endings[k - 1].date < endings[k].date })
+    and (every each in endings {
+      terms.issue < each.date < (terms.calls.get(end)?.date else terms.maturity)
+        and is_call_ending(terms, settlement, each.date, each.price)
+    })
+    and every i in 0..end {
+      every date: Date {
+        if gives_ending(terms, i, settlement, date) {
+          any each in endings { each.date == date }
+        }
+      }
+    }
+}
+
+// These are the `earlier` endings, and then one on each date at this price.
+spec fn is_extended(endings: [Ending], earlier: [Ending], dates: [Date], price: F64) -> Bool {
+  endings.size == earlier.size + dates.size and every k, ending in endings {
+    if k < earlier.size {
+      identical(ending, earlier[k])
+    } else {
+      ending.date == dates[k - earlier.size] and identical(ending.price, price)
+    }
+  }
+}
+
+// Valid calls don't overlap, so each one's endings belong after those of the calls before it.
+proof fn one_more_call(
+  endings: [Ending],
+  earlier: [Ending],
+  dates: [Date],
+  terms: Terms,
+  settlement: Date,
+  i: Int,
+) {
+  require has_valid_calls(terms), 0 <= i < terms.calls.size
+  require is_extended(endings, earlier, dates, terms.calls[i].price)
+
+  claim if lists_call_endings(earlier, terms, settlement, i)
+      and lists_dates(dates, terms, i, settlement) {
+    lists_call_endings(endings, terms, settlement, i + 1)
+  }
 }

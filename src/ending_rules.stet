@@ -23,7 +23,7 @@ pub spec fn can_take_effect(terms: Terms, i: Int, settlement: Date, date: Date) 
 }
 
 // Whether the price that follows call number `i` is higher than its own.
-spec fn price_rises_after(terms: Terms, i: Int) -> Bool {
+pub spec fn price_rises_after(terms: Terms, i: Int) -> Bool {
   terms.calls.get(i) is some(call)
     and call.price
       < if terms.calls.get(i + 1) is some(next) { next.price } else { terms.redemption }
