@@ -1,9 +1,10 @@
 // This file is only here for its proofs. A function that takes a calendar is proved for the
 // calendars that it's given, so these give it any set of closed days at all. The other proofs that
-// nothing calls are in src/promises.stet.
+// nothing calls are in src/promises.stet, which is imported so that it's proved with these.
 
 import time { Date }
 import ./bondyield { Accrual, Analysis, Period, PriceToWorst, Problem, Terms, YieldToWorst }
+import ./src/promises
 
 pub fn schedule_on_any_calendar(terms: Terms, closed: Set<Date>) -> List<Period> fails Problem {
   claim never panics
