@@ -3,8 +3,9 @@
 
 import time { Date }
 import ./calls { check_calls, has_valid_calls }
+import ./ending_lemmas { lists_call_endings, lists_dates, one_more_call }
 import ./ending_rules {
-  can_take_effect, gives_ending, is_call_ending, lists_endings, prevents_endings, price_rises_after,
+  can_take_effect, gives_ending, lists_endings, prevents_endings, price_rises_after,
 }
 import ./problem { Problem }
 import ./roll { is_rolled, rolled }
@@ -69,12 +70,7 @@ pub fn endings_of(
 
     dates = dates_of_call(terms, i, periods, settlement)
     spec earlier = endings
-    for k, date in dates {
-      invariant is_extended(endings, earlier, dates[..k], call.price)
-      invariant every ending in endings {
-        is_rolled(ending.payment_date, ending.date, terms.roll, is_business_day)
-      }
-
+    for date in dates {
       endings.push(called_on(date, call.price, terms, periods, is_business_day))
     }
 
@@ -127,6 +123,8 @@ inline fn dates_of_call(terms: Terms, i: Int, periods: [Period], settlement: Dat
   claim if are_own_periods { lists_dates(result, terms, i, settlement) }
 
   Window { first, last, price_then_rises } = window_of(terms, i, settlement) else return []
+
+  // This is the rule in the window's terms, which the code below follows.
   prove can_take_effect(terms, i, settlement, first) and can_take_effect(terms, i, settlement, last)
   prove every day: Date {
     gives_ending(terms, i, settlement, day)
@@ -189,57 +187,4 @@ inline fn window_of(terms: Terms, i: Int, settlement: Date) -> Window? {
   if last < first { return none }
 
   Window { first, last, price_then_rises: call.price < next_price }
-}
-
-// The rest of this file describes the list while it's being built, for the proofs above.
-
-// These are the dates on which call number `i` gives an ending, once each and in order.
-spec fn lists_dates(dates: [Date], terms: Terms, i: Int, settlement: Date) -> Bool {
-  (every k in 1..dates.size { dates[k - 1] < dates[k] })
-    and every date: Date { dates.has(date) == gives_ending(terms, i, settlement, date) }
-}
-
-// These are the endings that the calls before number `end` give, once each and in date order.
-spec fn lists_call_endings(endings: [Ending], terms: Terms, settlement: Date, end: Int) -> Bool {
-  (every k in 1..endings.size { endings[k - 1].date < endings[k].date })
-    and (every each in endings {
-      terms.issue < each.date < (terms.calls.get(end)?.date else terms.maturity)
-        and is_call_ending(terms, settlement, each.date, each.price)
-    })
-    and every i in 0..end {
-      every date: Date {
-        if gives_ending(terms, i, settlement, date) {
-          any each in endings { each.date == date }
-        }
-      }
-    }
-}
-
-// These are the `earlier` endings, and then one on each date at this price.
-spec fn is_extended(endings: [Ending], earlier: [Ending], dates: [Date], price: F64) -> Bool {
-  endings.size == earlier.size + dates.size and every k, ending in endings {
-    if k < earlier.size {
-      identical(ending, earlier[k])
-    } else {
-      ending.date == dates[k - earlier.size] and identical(ending.price, price)
-    }
-  }
-}
-
-// Valid calls don't overlap, so each one's endings belong after those of the calls before it.
-proof fn one_more_call(
-  endings: [Ending],
-  earlier: [Ending],
-  dates: [Date],
-  terms: Terms,
-  settlement: Date,
-  i: Int,
-) {
-  require has_valid_calls(terms), 0 <= i < terms.calls.size
-  require is_extended(endings, earlier, dates, terms.calls[i].price)
-
-  claim if lists_call_endings(earlier, terms, settlement, i)
-      and lists_dates(dates, terms, i, settlement) {
-    lists_call_endings(endings, terms, settlement, i + 1)
-  }
 }

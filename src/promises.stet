@@ -116,12 +116,15 @@ pub proof fn places_follow_periods(terms: Terms, periods: [Period], i: Int, date
   }
 
   if i == 0 {
+    // The first period is counted from issue, as `place` counts it.
     prove start == terms.issue
   } else {
     prove start == periods[i - 1].end and terms.is_coupon_date(start) and first <= start <= last
     if start == last {
+      // An odd last period is counted from its start too.
       prove end == terms.maturity
     } else {
+      // Any other period is regular.
       prove end <= last
       if start <= date <= end { inner_period_is_regular(terms, start, end, date) }
     }
