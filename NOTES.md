@@ -35,8 +35,8 @@ None.
   on the same day as a coupon, and the two are then discounted for the same time.
 - A coupon is the rate times its period's length in years. So under actual/360 and actual/365,
   regular coupons differ in size, and the yield is on a year of 360 or 365 days too.
-- Under 30/360, regular coupon dates are whole 30-day months apart. Otherwise, a count that starts on
-  February's last day starts from the 30th only if the bond pays on the 30th or at month ends.
+- Under 30/360, regular coupon dates are whole 30-day months apart. Otherwise, a count that starts
+  on February's last day starts from the 30th only if the bond pays on the 30th or at month ends.
 - Under actual/actual, an odd period is measured against the regular periods that it overlaps.
 - A zero-coupon bond is one whose rate is exactly 0. Its coupon cycle is found as any bond's is, so
   without `coupon_day`, its issue date can still pick the day, and so move the time to a payment.
@@ -49,10 +49,10 @@ None.
 - Under 30/360, when interest accrues through the settlement day, the answer is the one for the next
   day without it. In a period from January 15, January 30 and 31 both have 16 days, and February 28
   of a common year has 46.
-- The exception is a period's first day, which is one day even where 30/360 would count none (January
-  30 to 31) or three (February 28 to March 1). If that's also the period's last day, the whole coupon
-  has accrued instead. So a period from January 30 to 31, which has no days, accrues none. One day
-  would break rule 3.
+- The exception is a period's first day, which is one day even where 30/360 would count none
+  (January 30 to 31) or three (February 28 to March 1). If that's also the period's last day, the
+  whole coupon has accrued instead. So a period from January 30 to 31, which has no days, accrues
+  none. One day would break rule 3.
 
 ### Prices and yields
 - The yield compounds in the last period too. Spreadsheets and US street quotes use simple interest
@@ -67,13 +67,14 @@ None.
 - A price that no real yield gives fails with `:no_yield` at any tolerance. That's one at or below
   the limit that the clean price falls toward as the yield grows: any payment that isn't discounted,
   less the accrued interest. For a zero-coupon bond, it's 0.
-- If the day count leaves no time before the last payment, as on July 30 for a 30/360 bond that's due
-  on July 31, every yield gives the same price. That price fails with `:any_yield_fits`, and others
-  with `:no_yield`.
+- If the day count leaves no time before the last payment, as on July 30 for a 30/360 bond that's
+  due on July 31, every yield gives the same price. That price fails with `:any_yield_fits`, and
+  others with `:no_yield`.
 
 ### Calls
 - The two requests to worst refuse a negative notice period even if there are no calls, and a faulty
-  call even if it's in the past. Of two calls that are out of order, the one listed later is at fault.
+  call even if it's in the past. Of two calls that are out of order, the one listed later is at
+  fault.
 - The price to worst lists a price that's too large for a float as infinite, and only fails with
   `:overflow` if they all are. Otherwise rule 4 would break for a dear bond that can be called
   within days, whose yield to worst is near -100% for each coupon period.

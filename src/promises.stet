@@ -1,5 +1,5 @@
-// Proofs that README.md's "What's proved" rests on. Most of its promises are claims on the
-// functions that keep them, but these compare several calls, or are about the rules themselves.
+// Proofs that README.md rests on. Most of what it calls proved is claimed by the function that does
+// the job, but these promises compare several calls, or are about the rules themselves.
 //
 // Nothing calls them, and they aren't leftovers: `stet prove` checks each for all of its arguments.
 // If you change one, change README.md to match.

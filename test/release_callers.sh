@@ -30,7 +30,7 @@ example() {
   sed -n "/^$1\$/,/^\`\`\`\$/p" README.md | sed '1,/^```stet$/d; $d'
 }
 
-example '# bondyield' | expect_released first_example '0.046888
+example '## Getting a yield' | expect_released first_example '0.046888
 0.671271
 7.8162
 73.5653'
